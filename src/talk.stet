@@ -1,0 +1,52 @@
+// Handles one connection: it reads each line, runs its commands, and sends their replies.
+import tasks
+import server/listener { Connection }
+import ./commands { Parser }
+import ./session { Session }
+
+const max_line_size = 4096
+
+// A test script may be silent for a long time while it works other equipment.
+pub const options: listener.Options = listener.Options {
+  idle_timeout: 1h,
+  evict_when_full: :any_idle,
+  shutdown_timeout: 4s,
+  files_per_connection: 0,
+  limits: tasks.Limits { cpu: :per_slice(10s), memory: 8 << 20 },
+}
+
+// SCPI carries on after a bad command. But a line that's too long ends the connection, since it may
+// be the start of a browser's request that the listener hasn't recognized yet.
+pub fn handle_connection(edit connection: Connection) {
+  var session = Session()
+  loop {
+    connection.mark_idle()  // A shutdown doesn't wait for a connection that is between requests.
+    match connection.read_line(max_line_size).into_text() {
+      some(line) => run_line(edit connection, edit session, line)
+      none => session.report(:invalid_character)
+    }
+  }
+}
+
+// The replies to a line's queries make one line, with semicolons between them.
+fn run_line(edit connection: Connection, edit session: Session, line: Str) {
+  var parser = Parser(), output = List<u8>(), has_replied = false
+  for text in line.split(';') {
+    if text.is_blank() { continue }
+    command = parser.parse(text) catch problem {
+      session.report(problem)
+      break
+    }
+
+    match command {
+      :action(action) => session.perform(action)
+      :query(query) => {
+        if has_replied { output.push(';') }
+        output.append(session.answer(query))
+        has_replied = true
+      }
+    }
+  }
+
+  if has_replied { connection.send(output + ['\n']) }
+}
