@@ -9,6 +9,7 @@ pub table Problem   | code: Int | message: Str {
   extra_parameter   | -108      | "Parameter not allowed"
   missing_parameter | -109      | "Missing parameter"
   undefined_header  | -113      | "Undefined header"
+  settings_conflict | -221      | "Settings conflict"
   queue_overflow    | -350      | "Queue overflow"
 }
 

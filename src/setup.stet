@@ -1,0 +1,189 @@
+// The instrument's settings, and how they're linked.
+//
+// Only what a user chose is stored. An automatic value is worked out whenever it's read, so it
+// can't be stale, and no code has to write one setting because another has changed.
+import ./errors { Problem }
+import ./hardware {
+  Attenuation, Decibels, Filter, Frequency, PointCount, ReferenceLevel, Span, SweepTime,
+}
+
+const min_automatic_attenuation = 10
+
+pub type Setup {
+  pub readonly center: Frequency = 1_500_000_000,
+  pub readonly span: Span = hardware.max_frequency,
+  pub readonly points: PointCount = 1001,
+  pub readonly reference_level: ReferenceLevel = 0,
+
+  // Each of these is none while it's on automatic.
+  fixed_filter: Filter? = none,
+  fixed_sweep_time: SweepTime? = none,
+  fixed_attenuation: Attenuation? = none,
+}
+
+// The settings that can be left on automatic.
+pub type Linked = filter | sweep_time | attenuation
+
+pub type Change =
+  | center(Frequency)
+  | span(Span)
+  | start(Frequency)
+  | stop(Frequency)
+  | points(PointCount)
+  | reference_level(ReferenceLevel)
+  | filter(Filter)
+  | sweep_time(SweepTime)
+  | attenuation(Attenuation)
+  | automatic(Linked)
+  | hold(Linked)  // Fixes a setting at the value that it has now.
+
+pub fn Setup.new() -> Setup { Setup {} }
+
+pub fn Setup.start(self) -> Int { @center - @span / 2 }
+pub fn Setup.stop(self) -> Int { @start() + @span }
+
+pub fn Setup.is_automatic(self, setting: Linked) -> Bool {
+  match setting {
+    :filter => @fixed_filter is none
+    :sweep_time => @fixed_sweep_time is none
+    :attenuation => @fixed_attenuation is none
+  }
+}
+
+// On automatic, this is the narrowest filter that's at least a hundredth of the span, or else the
+// widest, and that settles in the time that there is.
+pub fn Setup.filter(self) -> Filter {
+  if @fixed_filter is some(fixed) { return fixed }
+  time = @fixed_sweep_time else hardware.max_sweep_time
+  Filter.all.first_where(
+    filter => (filter.width * 100 >= @span or filter is :mhz_3)
+      and filter.settling_time(@span) <= time
+  ) else panic("the widest filter settles in the shortest sweep")
+}
+
+// On automatic, this is as fast as the filter allows, within what the instrument can do.
+pub fn Setup.sweep_time(self) -> SweepTime {
+  @fixed_sweep_time
+    else @filter().settling_time(@span).clamp(hardware.min_sweep_time, hardware.max_sweep_time)
+}
+
+// On automatic, this is enough to hide the distortion of signals at the reference level. A narrower
+// filter lets less noise through, and so needs more.
+pub fn Setup.attenuation(self) -> Attenuation {
+  if @fixed_attenuation is some(fixed) { return fixed }
+  needed = (@reference_level - clean_mixer_level(@filter())).to_int(:ceiling)
+  max(needed, min_automatic_attenuation).round_up(5)
+}
+
+// The highest level at the mixer whose products are no stronger than the filter's noise.
+fn clean_mixer_level(filter: Filter) -> Decibels {
+  min(
+    (filter.noise + hardware.second_order_intercept).div(2, :floor),
+    (filter.noise + hardware.third_order_intercept * 2).div(3, :floor),
+  )
+}
+
+pub fn Setup.is_uncalibrated(self) -> Bool {
+  claim result == is_too_fast(@span, @filter(), @sweep_time())
+
+  @sweep_time() < @filter().settling_time(@span)
+}
+
+// A filter keeps up with a sweep of at most 0.4 × width² hertz a second.
+spec fn is_too_fast(span: Int, filter: Filter, time: Duration) -> Bool {
+  10 * span * 1_000_000 > 4 * filter.width * filter.width * time.micros()
+}
+
+// An automatic setting is never to blame for an uncalibrated sweep.
+pub proof fn automatic_settings_keep_calibration(setup: Setup) {
+  require setup.is_uncalibrated()
+
+  claim not setup.is_automatic(:filter)
+  claim if setup.is_automatic(:sweep_time) { is_too_fast(setup.span, setup.filter(), 4000s) }
+}
+
+pub fn Setup.apply(edit self, change: Change) fails Problem {
+  claim if succeeds { has_taken_effect(change, old self, self) }
+  claim keeps_what_was_fixed(change, old self, self)
+
+  // Only an edge of the sweep can be refused, and then nothing changes.
+  claim if fails { change is :start(_) | :stop(_) and self == old self }
+
+  match change {
+    :center(center) => @center = center
+    :span(span) => @span = span
+    :start(start) => @set_edges(start, @stop())
+    :stop(stop) => @set_edges(@start(), stop)
+    :points(points) => @points = points
+    :reference_level(level) => @reference_level = level
+    :filter(filter) => @fixed_filter = filter
+    :sweep_time(time) => @fixed_sweep_time = time
+    :attenuation(attenuation) => @fixed_attenuation = attenuation
+    :automatic(:filter) => @fixed_filter = none
+    :automatic(:sweep_time) => @fixed_sweep_time = none
+    :automatic(:attenuation) => @fixed_attenuation = none
+    :hold(:filter) => @fixed_filter = @filter()
+    :hold(:sweep_time) => @fixed_sweep_time = @sweep_time()
+    :hold(:attenuation) => @fixed_attenuation = @attenuation()
+  }
+}
+
+// A bench instrument would push the other edge out of the way, but a user may have fixed that one.
+fn Setup.set_edges(edit self, start: Int, stop: Int) {
+  span = Span.of(stop - start) else fail Problem.settings_conflict
+  @center = Frequency.of(start + span / 2) else fail Problem.settings_conflict
+  @span = span
+}
+
+// The setting reads back as it was set.
+pub spec fn has_taken_effect(change: Change, was: Setup, now: Setup) -> Bool {
+  match change {
+    :center(center) => now.center == center
+    :span(span) => now.span == span
+    :start(start) => now.start() == start
+    :stop(stop) => now.stop() == stop
+    :points(points) => now.points == points
+    :reference_level(level) => now.reference_level == level
+    :filter(filter) => not now.is_automatic(:filter) and now.filter() == filter
+    :sweep_time(time) => not now.is_automatic(:sweep_time) and now.sweep_time() == time
+    :attenuation(amount) => not now.is_automatic(:attenuation) and now.attenuation() == amount
+    :automatic(setting) => now.is_automatic(setting)
+    :hold(setting) => is_held(setting, was, now)
+  }
+}
+
+// Every setting that isn't on automatic, and that the change doesn't name, reads as it did.
+pub spec fn keeps_what_was_fixed(change: Change, was: Setup, now: Setup) -> Bool {
+  keeps_frequencies = match change {
+    :center(_) => now.span == was.span
+    :span(_) => now.center == was.center
+    :start(_) => now.stop() == was.stop()
+    :stop(_) => now.start() == was.start()
+    else => now.center == was.center and now.span == was.span
+  }
+
+  keeps_frequencies
+    and (change is :points(_) or now.points == was.points)
+    and (change is :reference_level(_) or now.reference_level == was.reference_level)
+    and every setting: Linked {
+      was.is_automatic(setting) or names(change, setting) or is_held(setting, was, now)
+    }
+}
+
+spec fn is_held(setting: Linked, was: Setup, now: Setup) -> Bool {
+  not now.is_automatic(setting) and match setting {
+    :filter => now.filter() == was.filter()
+    :sweep_time => now.sweep_time() == was.sweep_time()
+    :attenuation => now.attenuation() == was.attenuation()
+  }
+}
+
+spec fn names(change: Change, setting: Linked) -> Bool {
+  match change {
+    :filter(_) => setting is :filter
+    :sweep_time(_) => setting is :sweep_time
+    :attenuation(_) => setting is :attenuation
+    :automatic(named) => setting == named
+    else => false
+  }
+}
