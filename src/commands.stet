@@ -1,19 +1,45 @@
 // The instrument's commands, and how they're spelled.
 import ./errors { Problem }
-import ./scpi { Statement }
+import ./hardware {
+  Attenuation, Decibels, Filter, Frequency, PointCount, ReferenceLevel, Span, SweepTime,
+}
+import ./scpi { Statement, read_number }
+import ./setup { Change, Linked }
 
 // A query has a reply, and an action has none.
 pub type Command = query(Query) | action(Action)
 
-pub table Query | pattern: Str {
-  identity      | "*IDN"
-  next_error    | "SYSTem:ERRor:[NEXT]"
+pub type Query = setting(Setting) | reading(Reading)
+
+pub type Action = event(Event) | change(Change)
+
+// A setting takes a value, and can also be queried.
+pub table Setting       | pattern: Str {
+  center                | "[SENSe]:FREQuency:CENTer"
+  span                  | "[SENSe]:FREQuency:SPAN"
+  start                 | "[SENSe]:FREQuency:STARt"
+  stop                  | "[SENSe]:FREQuency:STOP"
+  points                | "[SENSe]:SWEep:POINts"
+  reference_level       | "DISPlay:[WINDow1]:TRACe1:Y:[SCALe]:RLEVel"
+  filter                | "[SENSe]:BANDwidth:[RESolution]"
+  automatic_filter      | "[SENSe]:BANDwidth:[RESolution]:AUTO"
+  sweep_time            | "[SENSe]:SWEep:TIME"
+  automatic_sweep_time  | "[SENSe]:SWEep:TIME:AUTO"
+  attenuation           | "[SENSe]:POWer:[RF]:ATTenuation"
+  automatic_attenuation | "[SENSe]:POWer:[RF]:ATTenuation:AUTO"
 }
 
-pub type Action = | clear_errors
+// A reading can only be queried.
+pub table Reading | pattern: Str {
+  identity        | "*IDN"
+  next_error      | "SYSTem:ERRor:[NEXT]"
+  uncalibrated    | "[SENSe]:SWEep:UNCalibrated"
+}
 
-table Verb     | takes_parameter: Bool | pattern: Str {
-  clear_errors | false                 | "*CLS"
+// An event takes no value, and can't be queried.
+pub table Event | pattern: Str {
+  clear_errors  | "*CLS"
+  reset         | "*RST"
 }
 
 // Reads the commands of one line, in order.
@@ -33,32 +59,56 @@ pub fn Parser.parse(edit self, text: Str) -> Command {
   header = find_header(keywords, statement.is_query) else fail Problem.undefined_header
   if not keywords[0].starts_with("*") { @branch = keywords[..keywords.size - 1] }
 
+  takes_parameter = header is :assignment(_)
+  if takes_parameter and statement.parameter.is_empty() { fail Problem.missing_parameter }
+  if not takes_parameter and not statement.parameter.is_empty() { fail Problem.extra_parameter }
+
   match header {
-    :query(query) => :query(parse_query(query, statement.parameter))
-    :verb(verb) => :action(parse_action(verb, statement.parameter))
+    :query(query) => :query(query)
+    :event(event) => :action(:event(event))
+    :assignment(setting) =>
+      :action(read_value(setting, statement.parameter) else fail Problem.out_of_range)
   }
 }
 
-type Header = query(Query) | verb(Verb)
+type Header = query(Query) | event(Event) | assignment(Setting)
 
 fn find_header(keywords: [Text], is_query: Bool) -> Header? {
-  if is_query {
-    :query(try Query.all.first_where(query => scpi.spells(keywords, query.pattern)))
+  if Setting.all.first_where(setting => scpi.spells(keywords, setting.pattern)) is some(found) {
+    if is_query { :query(:setting(found)) } else { :assignment(found) }
+  } else if is_query {
+    :query(:reading(try Reading.all.first_where(reading => scpi.spells(keywords, reading.pattern))))
   } else {
-    :verb(try Verb.all.first_where(verb => scpi.spells(keywords, verb.pattern)))
+    :event(try Event.all.first_where(event => scpi.spells(keywords, event.pattern)))
   }
 }
 
-fn parse_query(query: Query, parameter: Str) -> Query {
-  if not parameter.is_empty() { fail Problem.extra_parameter }
-  query
+// Returns none if the value is outside the setting's range.
+fn read_value(setting: Setting, text: Str) -> Action? {
+  match setting {
+    :center => :change(:center(try Frequency.of(read_number(text, :hertz))))
+    :span => :change(:span(try Span.of(read_number(text, :hertz))))
+    :start => :change(:start(try Frequency.of(read_number(text, :hertz))))
+    :stop => :change(:stop(try Frequency.of(read_number(text, :hertz))))
+    :points => :change(:points(try PointCount.of(read_number(text, :count))))
+    :reference_level => :change(:reference_level(try ReferenceLevel.of(read_decibels(text, :dbm))))
+    :filter => :change(:filter(read_filter(text)))
+    :automatic_filter => :change(read_automatic(:filter, text))
+    :sweep_time => :change(:sweep_time(try SweepTime.of(read_number(text, :seconds, 6) * 1us)))
+    :automatic_sweep_time => :change(read_automatic(:sweep_time, text))
+    :attenuation => :change(:attenuation(try Attenuation.of(read_number(text, :decibels))))
+    :automatic_attenuation => :change(read_automatic(:attenuation, text))
+  }
 }
 
-fn parse_action(verb: Verb, parameter: Str) -> Action {
-  if verb.takes_parameter and parameter.is_empty() { fail Problem.missing_parameter }
-  if not verb.takes_parameter and not parameter.is_empty() { fail Problem.extra_parameter }
+fn read_decibels(text: Str, unit: scpi.Unit) -> Decibels {
+  Decibels.units(read_number(text, unit, 3))
+}
 
-  match verb {
-    :clear_errors => :clear_errors
-  }
+fn read_filter(text: Str) -> Filter {
+  Filter.of_width(read_number(text, :hertz)) else fail Problem.illegal_value
+}
+
+fn read_automatic(setting: Linked, text: Str) -> Change {
+  if scpi.read_switch(text) { :automatic(setting) } else { :hold(setting) }
 }

@@ -9,9 +9,15 @@ pub table Problem   | code: Int | message: Str {
   extra_parameter   | -108      | "Parameter not allowed"
   missing_parameter | -109      | "Missing parameter"
   undefined_header  | -113      | "Undefined header"
+  invalid_suffix    | -131      | "Invalid suffix"
   settings_conflict | -221      | "Settings conflict"
+  out_of_range      | -222      | "Data out of range"
+  illegal_value     | -224      | "Illegal parameter value"
   queue_overflow    | -350      | "Queue overflow"
 }
+
+// Whether the command couldn't be read at all. As IEEE 488.2 says, the rest of its line is dropped.
+pub fn Problem.ends_line(self) -> Bool { -199 <= @code <= -100 }
 
 pub type ErrorQueue { problems: List<Problem> = [] }
   claim @problems.size <= max_queued

@@ -1,4 +1,6 @@
 // SCPI's syntax, apart from any one command.
+import decimal
+import ./errors { Problem }
 
 // One command of a line, such as `FREQ:CENT 1 GHz`, taken apart.
 pub data Statement {
@@ -45,4 +47,62 @@ pub fn spells(keywords: [Text], pattern: Str) -> Bool {
   }
 
   matched == keywords.size
+}
+
+pub fn read_switch(parameter: Str) -> Bool {
+  match parameter.upper_ascii() {
+    "ON" | "1" => true
+    "OFF" | "0" => false
+    else => fail Problem.illegal_value
+  }
+}
+
+pub type Unit = hertz | seconds | decibels | dbm | count
+
+// The power of ten that a suffix multiplies by, if it suits the unit.
+table suffix_power(unit: Unit, suffix: Str) -> Int? {
+  _         | ""    => 0
+  :hertz    | "HZ"  => 0
+  :hertz    | "KHZ" => 3
+  :hertz    | "MHZ" => 6
+  :hertz    | "GHZ" => 9
+  :seconds  | "S"   => 0
+  :seconds  | "MS"  => -3
+  :seconds  | "US"  => -6
+  :decibels | "DB"  => 0
+  :dbm      | "DBM" => 0
+  _         | _     => none
+}
+
+// Reads a number such as "1.5e3 kHz" as a count of its `places`th decimal place, so that 3 gives
+// thousandths of the unit. It's rounded, since scripts print floats such as 0.30000000000000004.
+pub fn read_number(parameter: Str, unit: Unit, places: decimal.Places = 0) -> Int {
+  last = parameter.bytes.find_last_where(c => not c.is_letter()) else fail Problem.wrong_type
+  written = decimal.split(parameter[..last + 1].trim_end()) else fail Problem.wrong_type
+  power = suffix_power(unit, parameter[last + 1..].upper_ascii()) else fail Problem.invalid_suffix
+  (digits, scale) = written.significant()
+  magnitude = round_digits(digits, scale + power + places) else fail Problem.out_of_range
+  if written.is_negative { -magnitude } else { magnitude }
+}
+
+// Rounds digits × 10^scale to a whole number, unless that has too many digits for an Int.
+fn round_digits(digits: Str, scale: Int) -> Int? {
+  whole_digits = digits.size + scale
+  if digits.is_empty() or whole_digits < 0 { return 0 }
+  if whole_digits > 18 { return none }
+
+  padded = digits.pad_end(whole_digits + 1, '0')
+  whole = "0{padded[..whole_digits]}".to_int() else panic("18 digits fit in an Int")
+  if padded[whole_digits] >= '5' { whole + 1 } else { whole }
+}
+
+// The opposite of read_number.
+pub fn number_text(count: Int, places: decimal.Places) -> Text {
+  decimal.text(count, places).without_trailing_zeros()
+}
+
+pub fn seconds_text(time: Duration) -> Text { number_text(time.micros(), 6) }
+
+pub fn switch_text(is_on: Bool) -> Text {
+  if is_on { "1" } else { "0" }
 }

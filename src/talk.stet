@@ -33,18 +33,18 @@ fn run_line(edit connection: Connection, edit session: Session, line: Str) {
   var parser = Parser(), output = List<u8>(), has_replied = false
   for text in line.split(';') {
     if text.is_blank() { continue }
-    command = parser.parse(text) catch problem {
-      session.report(problem)
-      break
-    }
-
-    match command {
-      :action(action) => session.perform(action)
-      :query(query) => {
-        if has_replied { output.push(';') }
-        output.append(session.answer(query))
-        has_replied = true
+    {
+      match parser.parse(text) {
+        :action(action) => session.perform(action)
+        :query(query) => {
+          if has_replied { output.push(';') }
+          output.append(session.answer(query))
+          has_replied = true
+        }
       }
+    } catch problem {
+      session.report(problem)
+      if problem.ends_line() { break }
     }
   }
 
