@@ -20,6 +20,8 @@ pub type ReferenceLevel = Decibels where -130 <= it <= 20
 // The attenuator in front of the mixer moves in whole decibels.
 pub type Attenuation = Int where 0 <= it <= max_attenuation
 
+pub fn decibels(attenuation: Attenuation) -> Decibels { Decibels.units(attenuation * 1000) }
+
 // The levels at the mixer at which its products would be as strong as the signals that make them.
 pub const second_order_intercept: Decibels = 55
 pub const third_order_intercept: Decibels = 15

@@ -1,0 +1,66 @@
+// The made-up signals at the instrument's input. Times are counted from when it was switched on.
+import ./hardware { Decibels, Frequency }
+
+type SignalLevel = Decibels where -200 <= it <= 10
+type Interval = Duration where it > 0s
+
+// A signal is steady unless it has a drift or a pulse.
+pub data Signal { hertz: Frequency, dbm: SignalLevel, drift: Drift? = none, pulse: Pulse? = none }
+
+// The signal glides to another frequency in `time`, comes back as fast, and does so again.
+pub data Drift { to_hertz: Frequency, time: Interval }
+
+pub data Pulse { on: Interval, off: Interval }
+
+pub data Scene { signals: List<Signal> }
+
+// What a signal does during one point of a sweep: the frequencies that it covers, and its power.
+pub data Tone { low: Int, high: Int, milliwatts: F64 } where low <= high
+
+pub const built_in = Scene {
+  signals: [
+    Signal { hertz: 100_000_000, dbm: -10 },
+    Signal { hertz: 101_000_000, dbm: -10 },
+    Signal { hertz: 103_000_000, dbm: -55 },  // This one is easy to mistake for distortion.
+    Signal { hertz: 433_000_000, dbm: -40, drift: Drift { to_hertz: 435_000_000, time: 30s } },
+    Signal { hertz: 1_090_000_000, dbm: -30, pulse: Pulse { on: 1ms, off: 6ms } },
+  ],
+}
+
+pub fn milliwatts(level: Decibels) -> F64 { F64(10).pow(F64(level.units) / 10_000.0) }
+
+// The signals that are on at any time from `from` to `to`.
+pub fn Scene.tones_during(self, from: Duration, to: Duration) -> List<Tone> {
+  @signals.filter_map(signal => signal.tone_during(from, to))
+}
+
+fn Signal.tone_during(self, from: Duration, to: Duration) -> Tone? {
+  if @pulse is some(pulse) and not pulse.is_on_during(from, to) { return none }
+  (low, high) = @drift?.range_during(@hertz, from, to) else (@hertz, @hertz)
+  Tone { low, high, milliwatts: milliwatts(@dbm) }
+}
+
+fn Pulse.is_on_during(self, from: Duration, to: Duration) -> Bool {
+  latest_start = to.round_down(@on + @off)
+  from < latest_start + @on
+}
+
+fn Drift.range_during(self, home: Int, from: Duration, to: Duration) -> (Int, Int) {
+  // The extremes come at the ends of the interval, or where the signal turns back.
+  turn = from.round_up(@time)
+  var low = @frequency_at(home, from), high = low
+  for time in [min(turn, to), min(turn + @time, to)] {
+    frequency = @frequency_at(home, time)
+    low = min(low, frequency)
+    high = max(high, frequency)
+  }
+
+  (low, high)
+}
+
+fn Drift.frequency_at(self, home: Int, time: Duration) -> Int {
+  into_cycle = time - time.round_down(@time * 2)
+  from_home = min(into_cycle, @time * 2 - into_cycle)
+  shift = (@to_hertz - home).mul_div(from_home.micros(), @time.micros(), :half_even)
+  home + (shift else panic("a part of the drift is no more than all of it"))
+}

@@ -1,0 +1,32 @@
+test "a drifting signal goes there and back" {
+  drift = Drift { to_hertz: 2000, time: 10s }
+  expect [0s, 5s, 10s, 12s, 20s, 21s].map(time => drift.frequency_at(1000, time))
+    == [1000, 1500, 2000, 1800, 1000, 1100]
+  expect drift.frequency_at(3000, 1s) == 2900
+}
+
+type Short = Int where 1 <= it <= 30
+
+test "a drift's range is that of every moment in the interval" (
+  home: Frequency,
+  to_hertz: Frequency,
+  time: Short,
+  from: u8,
+  length: Short,
+) {
+  drift = Drift { to_hertz, time: time * 1us }
+  seen = List.filled_by(length, i => drift.frequency_at(home, (from + i) * 1us))
+  (low, high) = drift.range_during(home, Int(from) * 1us, (from + length - 1) * 1us)
+  expect seen.min() == low and seen.max() == high
+}
+
+test "a pulse counts if it's on at any moment of the interval" (
+  on: Short,
+  off: Short,
+  from: u8,
+  length: Short,
+) {
+  pulse = Pulse { on: on * 1us, off: off * 1us }
+  expect pulse.is_on_during(Int(from) * 1us, (from + length - 1) * 1us)
+    == List.filled_by(length, i => from + i).any(time => time % (on + off) < on)
+}

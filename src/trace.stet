@@ -1,0 +1,81 @@
+// What a sweep shows. A trace is worked out all at once, from the scene and one `Sweep`, so there's
+// never a half-written one for a script to see.
+import math { pi }
+import random
+import ./hardware { Decibels }
+import ./scene { Scene, Tone, milliwatts }
+import ./setup { Setup }
+
+// How far the noise strays from its floor, either way, in dB.
+const noise_ripple = 2.5
+
+pub data Sweep { setup: Setup, started: Duration }
+
+// There's a level for each of the sweep's points, from the start frequency to the stop frequency.
+pub data Trace { sweep: Sweep, levels: List<Decibels> }
+
+// The attenuation is made up for after the mixer, which raises the mixer's noise by as much.
+pub fn noise_floor(setup: Setup) -> Decibels {
+  setup.filter().noise + hardware.decibels(setup.attenuation())
+}
+
+// Each point covers a slice of the sweep's time, and the frequencies that are nearest to it.
+pub fn record(scene: Scene, sweep: Sweep) -> Trace {
+  claim result.sweep == sweep and result.levels.size == sweep.setup.points
+
+  setup = sweep.setup
+  response = Response(setup)
+  sweep_time = setup.sweep_time()
+  spacing = F64(setup.span) / F64(setup.points - 1)
+  floor = milliwatts(noise_floor(setup))
+
+  // A sweep's noise is its own, but is the same each time that it's fetched.
+  var rng = random.stream(sweep.started.micros(), setup.attenuation())
+  var levels = List<Decibels>()
+  for point in 0..setup.points {
+    tones = scene.tones_during(
+      sweep.started + sweep_time * point / setup.points,
+      sweep.started + sweep_time * (point + 1) / setup.points,
+    )
+    middle = F64(setup.start()) + spacing * F64(point)
+    signal = response.detect(tones, middle - spacing / 2.0, middle + spacing / 2.0)
+    noise = floor * F64(10).pow((rng.float() - rng.float()) * noise_ripple / 10.0)
+    levels.push(to_dbm(signal + noise))
+  }
+
+  Trace { sweep, levels }
+}
+
+fn to_dbm(power: F64) -> Decibels {
+  Decibels.from_float(10.0 * power.log10(), :half_even) else panic("there's always some noise")
+}
+
+// The shape of a Gaussian filter as it's swept.
+type Response { width: F64, gain: F64 }
+
+// A filter that's swept too fast shows a signal wider and lower. The small error at the fastest
+// calibrated rate is corrected for.
+fn Response.new(setup: Setup) -> Response {
+  width = F64(setup.filter().width)
+  rate = F64(setup.span) / setup.sweep_time().float_seconds() / (width * width)
+  widening = if setup.is_uncalibrated() { smear(rate) / smear(0.4) } else { 1.0 }
+  Response { width: width * widening, gain: 1.0 / widening }
+}
+
+fn smear(rate: F64) -> F64 { (2.0 * F64(2).ln() / pi * rate).hypot(1.0) }
+
+// A peak detector: the power where the strongest tone peaks, as the filter passes from `low` to
+// `high`. So a narrow filter can't lose a signal between two points.
+fn Response.detect(self, tones: [Tone], low: F64, high: F64) -> F64 {
+  strongest = tones.max_by(tone => @power(tone, low, high)) else return 0.0
+  tuning = F64(strongest.low).clamp(low, high)
+  tones.sum(tone => @power(tone, tuning, tuning))
+}
+
+// The most of a tone that gets through while the filter is tuned between `low` and `high`.
+fn Response.power(self, tone: Tone, low: F64, high: F64) -> F64 {
+  distance = max(max(F64(tone.low) - high, low - F64(tone.high)), 0.0)
+  half_widths = 2.0 * distance / @width
+  if half_widths > 10.0 { return 0.0 }  // That's 300 dB down.
+  tone.milliwatts * @gain * (-half_widths * half_widths).exp2()
+}
