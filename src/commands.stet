@@ -5,13 +5,19 @@ import ./hardware {
 }
 import ./scpi { Statement, read_number }
 import ./setup { Change, Linked }
+import ./transfer { ByteOrder, Encoding }
 
 // A query has a reply, and an action has none.
 pub type Command = query(Query) | action(Action)
 
 pub type Query = setting(Setting) | reading(Reading)
 
-pub type Action = event(Event) | change(Change)
+pub type Action =
+  | event(Event)
+  | change(Change)
+  | continuous(Bool)
+  | encoding(Encoding)
+  | byte_order(ByteOrder)
 
 // A setting takes a value, and can also be queried.
 pub table Setting       | pattern: Str {
@@ -27,19 +33,28 @@ pub table Setting       | pattern: Str {
   automatic_sweep_time  | "[SENSe]:SWEep:TIME:AUTO"
   attenuation           | "[SENSe]:POWer:[RF]:ATTenuation"
   automatic_attenuation | "[SENSe]:POWer:[RF]:ATTenuation:AUTO"
+  continuous            | "INITiate:CONTinuous"
+  encoding              | "FORMat:[TRACe]:[DATA]"
+  byte_order            | "FORMat:BORDer"
 }
 
 // A reading can only be queried.
-pub table Reading | pattern: Str {
-  identity        | "*IDN"
-  next_error      | "SYSTem:ERRor:[NEXT]"
-  uncalibrated    | "[SENSe]:SWEep:UNCalibrated"
+pub table Reading    | pattern: Str {
+  identity           | "*IDN"
+  next_error         | "SYSTem:ERRor:[NEXT]"
+  uncalibrated       | "[SENSe]:SWEep:UNCalibrated"
+  operation_complete | "*OPC"
+  trace              | "TRACe1:[DATA]"
+  preamble           | "TRACe1:PREamble"
 }
 
 // An event takes no value, and can't be queried.
 pub table Event | pattern: Str {
   clear_errors  | "*CLS"
   reset         | "*RST"
+  wait          | "*WAI"
+  initiate      | "INITiate:[IMMediate]"
+  abort         | "ABORt"
 }
 
 // Reads the commands of one line, in order.
@@ -59,10 +74,7 @@ pub fn Parser.parse(edit self, text: Str) -> Command {
   header = find_header(keywords, statement.is_query) else fail Problem.undefined_header
   if not keywords[0].starts_with("*") { @branch = keywords[..keywords.size - 1] }
 
-  takes_parameter = header is :assignment(_)
-  if takes_parameter and statement.parameter.is_empty() { fail Problem.missing_parameter }
-  if not takes_parameter and not statement.parameter.is_empty() { fail Problem.extra_parameter }
-
+  check_parameter(header, statement.parameter)
   match header {
     :query(query) => :query(query)
     :event(event) => :action(:event(event))
@@ -83,6 +95,16 @@ fn find_header(keywords: [Text], is_query: Bool) -> Header? {
   }
 }
 
+fn check_parameter(header: Header, parameter: Str) {
+  if header is :assignment(_) {
+    if parameter.is_empty() { fail Problem.missing_parameter }
+  } else if not parameter.is_empty() {
+    // Scripts that were written for instruments with several traces say which one they want.
+    names_trace = header is :query(:reading(:trace)) and scpi.is_keyword(parameter, "TRACe1")
+    if not names_trace { fail Problem.extra_parameter }
+  }
+}
+
 // Returns none if the value is outside the setting's range.
 fn read_value(setting: Setting, text: Str) -> Action? {
   match setting {
@@ -98,6 +120,9 @@ fn read_value(setting: Setting, text: Str) -> Action? {
     :automatic_sweep_time => :change(read_automatic(:sweep_time, text))
     :attenuation => :change(:attenuation(try Attenuation.of(read_number(text, :decibels))))
     :automatic_attenuation => :change(read_automatic(:attenuation, text))
+    :continuous => :continuous(scpi.read_switch(text))
+    :encoding => :encoding(read_encoding(text))
+    :byte_order => :byte_order(read_byte_order(text))
   }
 }
 
@@ -111,4 +136,18 @@ fn read_filter(text: Str) -> Filter {
 
 fn read_automatic(setting: Linked, text: Str) -> Change {
   if scpi.read_switch(text) { :automatic(setting) } else { :hold(setting) }
+}
+
+fn read_encoding(text: Str) -> Encoding {
+  match text.upper_ascii().split(',').map(part => copy part.trim()) {
+    ["ASC"] | ["ASCII"] => :ascii
+    ["REAL"] | ["REAL", "32"] => :real_32
+    else => fail Problem.illegal_value
+  }
+}
+
+fn read_byte_order(text: Str) -> ByteOrder {
+  if scpi.is_keyword(text, "NORMal") { return :big_endian }
+  if scpi.is_keyword(text, "SWAPped") { return :little_endian }
+  fail Problem.illegal_value
 }

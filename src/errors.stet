@@ -13,6 +13,7 @@ pub table Problem   | code: Int | message: Str {
   settings_conflict | -221      | "Settings conflict"
   out_of_range      | -222      | "Data out of range"
   illegal_value     | -224      | "Illegal parameter value"
+  no_trace          | -230      | "Data corrupt or stale"
   queue_overflow    | -350      | "Queue overflow"
 }
 

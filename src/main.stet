@@ -6,6 +6,7 @@ import cli
 import net
 import tasks
 import server/listener
+import ./scene
 import ./state { Shared }
 import ./talk
 
@@ -22,7 +23,7 @@ fn main() {
       address.port,
       talk.options,
       port => Console.line("listening on {address.line_with_port(port)}"),
-      connection => talk.handle_connection(edit connection),
+      connection => talk.handle_connection(edit connection, scene.built_in),
       (_, _) => {},  // An instrument only speaks when it's asked, so there's no goodbye.
     )
     if not has_listened { tasks.quit(1) }

@@ -1,7 +1,7 @@
 // These tests run the real main on a simulated network and clock, so a wait takes no time and a
 // race can be repeated.
 import tasks
-import server/scenarios { checkpoint, send_sigterm, write_bytes }
+import server/scenarios { checkpoint, send_sigterm, wait, write_bytes }
 
 const no_error = `0,"No error"`
 const identity = "Simulated,Swept Spectrum Analyzer,0,1.0"
@@ -128,5 +128,113 @@ test "scripts that change different settings at once lose none of them" with sce
     lines = ["FREQ:STAR 1 MHz", "FREQ:STOP 2 MHz", "BAND 100"]
     _ = simulate(only: [], () => tasks.map(lines, line => ask(line, line)))
     expect ask("a", "FREQ:STAR?;STOP?;{ask_linked}") == "1000000;2000000;100;250;40"
+  })
+}
+
+// ## Traces
+
+const not_a_number = "9.91E37"
+
+// The first of the built-in signals is at point 50.
+const around_tone = "FREQ:CENT 100 MHz;SPAN 1 MHz;SWE:POIN 101"
+
+fn numbers(reply: Str) -> List<F64> {
+  reply.split(',').map(field => field.to_float() else panic("not a number: {field}"))
+}
+
+test "a binary trace has the same levels as one in text" with scenarios {
+  with_server(() => {
+    levels = numbers(ask("a", "{around_tone};INIT:CONT OFF;INIT;TRAC:DATA? TRACE1"))
+    expect levels.size == 101 and levels[50] == -10.0
+
+    for order in ["NORM", "SWAP"] {
+      expect ask("a", "FORM REAL, 32;FORM:BORD {order};BORD?;:FORM?") == "{order};REAL,32"
+      block = write_bytes("a", "TRAC?\n", 1s).bytes()
+      expect block.size == 410 and block.starts_with("#3404") and block.ends_with("\n")
+      for point, level in levels {
+        at = 5 + 4 * point
+        expect F32(level).bits() == if order == "NORM" { block.be32(at) } else { block.le32(at) }
+      }
+    }
+
+    expect ask("b", "FORM?;FORM:BORD?") == "ASC;NORM"
+    expect ask("a", "INIT:CONT?;*RST;INIT:CONT?;FORM?") == "0;1;ASC"
+  })
+}
+
+test "a change during a sweep starts it again, and a fetch waits for all of it" with scenarios {
+  with_server(() => {
+    expect ask("a", "{around_tone};SWE:TIME 10;TRAC?;TRAC:PRE?") == ""
+    wait(7s)
+    _ = ask("b", "POW:ATT 40")
+    wait(7s)
+    expect ask("a", "") == ""
+    wait(1s)
+    [_, preamble] = ask("a", "").split(';').list() else panic("two replies")
+    expect preamble.starts_with("99500000,100500000,101,10000,10,40,0,8")
+  })
+}
+
+test "a preamble describes the fetched trace, even after the settings change" with scenarios {
+  with_server(() => {
+    expect ask("a", "TRAC:PRE?") == not_a_number
+    expect numbers(ask("a", "{around_tone};BAND 1 kHz;SWE:TIME 25 ms;TRAC?"))[50] < -22.0
+    expect ask("b", "*RST;SWE:UNC?") == "0"
+    expect ask("a", "TRAC:PRE?").starts_with("99500000,100500000,101,1000,0.025,35,1,")
+  })
+}
+
+test "a single sweep is held until a setting changes, and continuous ones move on" with scenarios {
+  with_server(() => {
+    expect ask("a", "{around_tone};TRAC?") != ask("a", "TRAC?")
+    expect ask("a", "INIT:CONT OFF;TRAC?") == ask("b", "{around_tone};TRAC?")
+    expect ask("a", "POW:ATT 0;TRAC?") == not_a_number
+    expect next_error("a") == -230
+    expect numbers(ask("a", "INIT;TRAC?")).size == 101
+  })
+}
+
+test "*OPC? and *WAI wait for a single sweep, unless it's aborted" with scenarios {
+  with_server(() => {
+    expect ask("a", "SWE:TIME 1.5;*OPC?") == "1"
+    expect ask("a", "INIT:CONT OFF;INIT;*WAI;*IDN?") == ""
+    expect ask("a", "") == identity
+
+    expect ask("a", "SWE:TIME 4000;INIT;*OPC?;TRAC?") == ""
+    expect ask("b", "ABOR;*OPC?") == "1"
+    expect write_bytes("a", "", 10ms).bytes() == "1;{not_a_number}\n"
+  })
+}
+
+test "a shutdown doesn't wait for a long sweep" with scenarios {
+  with_server(() => {
+    expect ask("a", "SWE:TIME 4000;TRAC?") == ""
+    since = checkpoint()
+    send_sigterm()
+    expect since.exit_codes() == [0]
+    expect checkpoint().at - since.at < 4000
+  })
+}
+
+test "scripts that fight over the settings each get a trace that fits its preamble" with scenarios {
+  with_server(() => {
+    _ = ask("a", "{around_tone};BAND 10 kHz")
+    changes = ["FREQ:CENT 99.8 MHz", "POW:ATT 50", "SWE:POIN 201"]
+    replies = simulate(only: [], () => tasks.map_index(3, i => {
+      wait(i * 20ms)  // A sweep takes 25 ms.
+      ask("client-{i}", "TRAC?;TRAC:PRE?;{changes[i]};:TRAC?;TRAC:PRE?")
+    }))
+
+    parts = replies.join(";").split(';').map(numbers)
+    expect parts.size == 12
+    for pair in parts.chunks(2) {
+      [start, stop, points, _, _, attenuation, ..] = pair[1] else panic("a short preamble")
+      expect F64(pair[0].size) == points
+      for point, level in pair[0] {
+        offset = (start + (stop - start) * F64(point) / (points - 1.0) - 100e6).abs()
+        if offset == 0.0 { expect level.is_near(-10.0, 0.01) }
+        if offset > 50e3 { expect (level + 110.0 - attenuation).abs() <= 2.5 }
+      }
+    }
   })
 }

@@ -10,6 +10,9 @@ pub data Statement {
   parameter: Text,  // This is empty if there's none.
 }
 
+// The reply to a query that fails, so that a script is never left waiting for one.
+pub const not_a_number = "9.91E37"
+
 const blank = ascii_set(" \t")
 
 pub fn split_statement(text: Str) -> Statement {

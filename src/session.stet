@@ -1,39 +1,66 @@
 // Carries out one connection's commands, and keeps what belongs to that connection alone.
+import cores
+import server/listener { Connection, EndReason }
 import ./commands { Action, Event, Query, Reading, Setting }
 import ./errors { ErrorQueue, Problem }
-import ./hardware { Decibels }
+import ./scene { Scene }
 import ./scpi { seconds_text, switch_text }
 import ./state
+import ./trace { Sweep, Trace }
+import ./transfer { ByteOrder, Encoding, decibels_text }
+import ./waiting { Waiter }
 
-pub type Session { errors: ErrorQueue = ErrorQueue() }
+pub type Session {
+  scene: Scene,
+  errors: ErrorQueue = ErrorQueue(),
+  waiter: Waiter = Waiter(),
+  encoding: Encoding = :ascii,
+  byte_order: ByteOrder = :big_endian,
+  fetched: Sweep? = none,  // the sweep behind the last trace that was sent
+}
 
-pub fn Session.new() -> Session { Session {} }
+pub fn Session.new(scene: Scene) -> Session { Session { scene } }
 
 pub fn Session.report(edit self, problem: Problem) { @errors.add(problem) }
 
-pub fn Session.perform(edit self, action: Action) {
+pub fn Session.perform(edit self, edit connection: Connection, action: Action) {
   match action {
-    :event(event) => @handle(event)
-    :change(change) => state.apply(change)
+    :event(event) => @handle(edit connection, event)
+    :change(change) => state.change(instrument => instrument.apply(change))
+    :continuous(is_on) => state.change(instrument => instrument.set_continuous(is_on))
+    :encoding(encoding) => @encoding = encoding
+    :byte_order(order) => @byte_order = order
   }
 }
 
-fn Session.handle(edit self, event: Event) {
+fn Session.handle(edit self, edit connection: Connection, event: Event) {
   match event {
     :clear_errors => @errors = ErrorQueue()
-    :reset => state.reset()
+    :reset => {
+      state.change(instrument => instrument.reset())
+      self = Session { scene: @scene, errors: @errors, waiter: @waiter }
+    }
+    :wait => @finish_single_sweep(edit connection)
+    :initiate => state.change(instrument => instrument.initiate())
+    :abort => state.change(instrument => instrument.abort())
   }
 }
 
-pub fn Session.answer(edit self, query: Query) -> List<u8> {
-  match query {
-    :setting(setting) => setting_text(setting).into_bytes()
-    :reading(reading) => @take_reading(reading)
+pub fn Session.answer(edit self, edit connection: Connection, query: Query) -> List<u8> {
+  {
+    match query {
+      :setting(setting) => @setting_text(setting).into_bytes()
+      :reading(reading) => @take_reading(edit connection, reading)
+    }
+  } catch Problem(problem) {
+    @report(problem)
+    scpi.not_a_number.bytes
   }
 }
 
-fn setting_text(setting: Setting) -> Text {
-  setup = state.current()
+fn Session.setting_text(self, setting: Setting) -> Text {
+  instrument = state.current()
+  setup = instrument.setup
   match setting {
     :center => "{setup.center}"
     :span => "{setup.span}"
@@ -47,17 +74,43 @@ fn setting_text(setting: Setting) -> Text {
     :automatic_sweep_time => switch_text(setup.is_automatic(:sweep_time))
     :attenuation => "{setup.attenuation()}"
     :automatic_attenuation => switch_text(setup.is_automatic(:attenuation))
+    :continuous => switch_text(instrument.is_continuous)
+    :encoding => @encoding.keyword
+    :byte_order => @byte_order.keyword
   }
 }
 
-fn Session.take_reading(edit self, reading: Reading) -> List<u8> {
+fn Session.take_reading(edit self, edit connection: Connection, reading: Reading) -> List<u8> {
   text: Text = match reading {
     :identity => "Simulated,Swept Spectrum Analyzer,0,1.0"
     :next_error => @errors.next_reply()
-    :uncalibrated => switch_text(state.current().is_uncalibrated())
+    :uncalibrated => switch_text(state.current().setup.is_uncalibrated())
+    :operation_complete => {
+      @finish_single_sweep(edit connection)
+      "1"
+    }
+    :trace => return @fetch(edit connection)
+    :preamble => transfer.preamble(@fetched else fail Problem.no_trace)
   }
 
   text.into_bytes()
 }
 
-fn decibels_text(level: Decibels) -> Text { level.text().without_trailing_zeros() }
+fn Session.finish_single_sweep(edit self, edit connection: Connection) {
+  if not state.current().is_continuous { _ = @waiter.wait_for_sweep(edit connection) }
+}
+
+fn Session.fetch(edit self, edit connection: Connection) -> List<u8> {
+  newest = @newest_trace(edit connection)
+  @fetched = newest.sweep
+  transfer.encode(newest.levels, @encoding, @byte_order)
+}
+
+fn Session.newest_trace(edit self, edit connection: Connection) -> Trace {
+  @record(@waiter.wait_for_sweep(edit connection) else fail Problem.no_trace)
+}
+
+// Other connections keep running while a large trace is worked out.
+fn Session.record(self, sweep: Sweep) -> Trace {
+  cores.compute(() => trace.record(@scene, sweep)) else fail EndReason.aborted
+}

@@ -1,15 +1,31 @@
-// The one instrument that all connections share.
+// The one instrument that all connections share, and the clock that drives it.
 import shared_state { SharedState }
-import ./setup { Change, Setup }
+import tasks
+import ./instrument { Instrument }
 
-pub shared port Shared = SharedState<Setup>
+pub shared port Shared = SharedState<State>
 
-pub fn new() -> SharedState<Setup> { shared_state.new(Setup()) }
+pub type State { switched_on: MonotonicTime, instrument: Instrument }
 
-pub fn current() -> Setup { shared_state.read(Shared, setup => setup) }
+pub const changed = tasks.Notify.new()
 
-pub fn apply(change: Change) {
-  shared_state.change(Shared, (setup, _) => setup.apply(change))
+pub fn new() -> SharedState<State> {
+  shared_state.new(State { switched_on: Clock.monotonic(), instrument: Instrument() })
 }
 
-pub fn reset() { shared_state.change(Shared, (setup, _) => setup = Setup()) }
+// A copy of the instrument as it is at this moment.
+pub fn current() -> Instrument {
+  var state = shared_state.read(Shared, stored => stored)
+  state.catch_up()
+  state.instrument
+}
+
+pub fn change<E>(operate: pure fn(edit Instrument) fails E) {
+  shared_state.change(Shared, (state, tx) => {
+    state.catch_up()
+    operate(edit state.instrument)
+    tx.wake_all(changed)
+  })
+}
+
+fn State.catch_up(edit self) { @instrument.advance_to(Clock.monotonic() - @switched_on) }

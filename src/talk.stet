@@ -2,9 +2,12 @@
 import tasks
 import server/listener { Connection }
 import ./commands { Parser }
+import ./errors { Problem }
+import ./scene { Scene }
 import ./session { Session }
 
 const max_line_size = 4096
+const max_held_output = 64 << 10
 
 // A test script may be silent for a long time while it works other equipment.
 pub const options: listener.Options = listener.Options {
@@ -12,13 +15,14 @@ pub const options: listener.Options = listener.Options {
   evict_when_full: :any_idle,
   shutdown_timeout: 4s,
   files_per_connection: 0,
+  memory_per_connection: 1 << 20,
   limits: tasks.Limits { cpu: :per_slice(10s), memory: 8 << 20 },
 }
 
 // SCPI carries on after a bad command. But a line that's too long ends the connection, since it may
 // be the start of a browser's request that the listener hasn't recognized yet.
-pub fn handle_connection(edit connection: Connection) {
-  var session = Session()
+pub fn handle_connection(edit connection: Connection, scene: Scene) {
+  var session = Session(scene)
   loop {
     connection.mark_idle()  // A shutdown doesn't wait for a connection that is between requests.
     match connection.read_line(max_line_size).into_text() {
@@ -35,16 +39,22 @@ fn run_line(edit connection: Connection, edit session: Session, line: Str) {
     if text.is_blank() { continue }
     {
       match parser.parse(text) {
-        :action(action) => session.perform(action)
+        :action(action) => session.perform(edit connection, action)
         :query(query) => {
           if has_replied { output.push(';') }
-          output.append(session.answer(query))
+          output.append(session.answer(edit connection, query))
           has_replied = true
         }
       }
-    } catch problem {
+    } catch Problem(problem) {
       session.report(problem)
       if problem.ends_line() { break }
+    }
+
+    // One line can ask for hundreds of traces.
+    if output.size > max_held_output {
+      connection.send(output)
+      output.clear()
     }
   }
 

@@ -1,0 +1,53 @@
+// How a trace is written for a script.
+import ./hardware { Decibels }
+import ./scpi { seconds_text, switch_text }
+import ./trace { Sweep }
+
+pub table Encoding | keyword: Str {
+  ascii            | "ASC"
+  real_32          | "REAL,32"
+}
+
+pub table ByteOrder | keyword: Str {
+  big_endian        | "NORM"
+  little_endian     | "SWAP"
+}
+
+pub fn encode(levels: [Decibels], encoding: Encoding, order: ByteOrder) -> List<u8> {
+  match encoding {
+    :ascii => levels.map(decibels_text).join(",").into_bytes()
+    :real_32 => binary_block(levels, order)
+  }
+}
+
+// An IEEE 488.2 block: #, the number of digits in the size, the size in bytes, and the data.
+fn binary_block(levels: [Decibels], order: ByteOrder) -> List<u8> {
+  size = "{levels.size * 4}"
+  var block = "#{size.size}{size}".into_bytes()
+  for level in levels {
+    bits = F32(F64(level.units) / 1000.0).bits()
+    match order {
+      :big_endian => block.put_be32(bits)
+      :little_endian => block.put_le32(bits)
+    }
+  }
+
+  block
+}
+
+pub fn preamble(sweep: Sweep) -> Text {
+  setup = sweep.setup
+  fields: List<Text> = [
+    "{setup.start()}",
+    "{setup.stop()}",
+    "{setup.points}",
+    "{setup.filter().width}",
+    seconds_text(setup.sweep_time()),
+    "{setup.attenuation()}",
+    switch_text(setup.is_uncalibrated()),
+    seconds_text(sweep.started),
+  ]
+  fields.join(",")
+}
+
+pub fn decibels_text(level: Decibels) -> Text { level.text().without_trailing_zeros() }

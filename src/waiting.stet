@@ -1,0 +1,47 @@
+// Holds a connection's commands back until a sweep has had its time.
+import server/listener { Connection, EndReason }
+import ./state
+import ./trace { Sweep }
+
+// A client that has closed its sending side may still be reading, as netcat is, or may have left.
+const patience_after_close = 1m
+
+pub type Waiter { closed_at: MonotonicTime? = none }
+
+pub fn Waiter.new() -> Waiter { Waiter {} }
+
+// Returns the newest complete sweep, and waits if the first is still under way. Returns none if the
+// instrument has none, and isn't making one.
+pub fn Waiter.wait_for_sweep(edit self, edit connection: Connection) -> Sweep? {
+  loop {
+    instrument = state.current()
+    progress = instrument.progress()
+    match progress {
+      :complete(sweep) => return sweep
+      :idle => return none
+      :sweeping(until) => @pause(
+        edit connection,
+        until - instrument.now,
+        () => state.current().progress() != progress,
+      )
+    }
+  }
+}
+
+// This returns within a second, so that a shutdown is noticed during a long sweep.
+fn Waiter.pause(
+  edit self,
+  edit connection: Connection,
+  time: Duration,
+  is_over: concurrent nonblocking fn() -> Bool,
+) {
+  connection.flush()
+  if listener.is_draining() { fail EndReason.draining }
+  if @closed_at is some(closed) and Clock.monotonic() - closed > patience_after_close {
+    fail EndReason.closed
+  }
+
+  if connection.wait_for(state.changed, min(time, 1s), is_over) is :peer_closed {
+    @closed_at = Clock.monotonic()
+  }
+}
