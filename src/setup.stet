@@ -70,6 +70,12 @@ pub fn Setup.sweep_time(self) -> SweepTime {
 // On automatic, this is enough to hide the distortion of signals at the reference level. A narrower
 // filter lets less noise through, and so needs more.
 pub fn Setup.attenuation(self) -> Attenuation {
+  claim if @is_automatic(:attenuation) {
+    at_mixer = @reference_level - hardware.decibels(result)
+    at_mixer * 2 - hardware.second_order_intercept <= @filter().noise
+      and at_mixer * 3 - hardware.third_order_intercept * 2 <= @filter().noise
+  }
+
   if @fixed_attenuation is some(fixed) { return fixed }
   needed = (@reference_level - clean_mixer_level(@filter())).to_int(:ceiling)
   max(needed, min_automatic_attenuation).round_up(5)

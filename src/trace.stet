@@ -3,6 +3,7 @@
 import math { pi }
 import random
 import ./hardware { Decibels }
+import ./mixer
 import ./scene { Scene, Tone, milliwatts }
 import ./setup { Setup }
 
@@ -26,17 +27,19 @@ pub fn record(scene: Scene, sweep: Sweep) -> Trace {
   setup = sweep.setup
   response = Response(setup)
   sweep_time = setup.sweep_time()
+  attenuation = setup.attenuation()
   spacing = F64(setup.span) / F64(setup.points - 1)
   floor = milliwatts(noise_floor(setup))
 
   // A sweep's noise is its own, but is the same each time that it's fetched.
-  var rng = random.stream(sweep.started.micros(), setup.attenuation())
+  var rng = random.stream(sweep.started.micros(), attenuation)
   var levels = List<Decibels>()
   for point in 0..setup.points {
-    tones = scene.tones_during(
+    input = scene.tones_during(
       sweep.started + sweep_time * point / setup.points,
       sweep.started + sweep_time * (point + 1) / setup.points,
     )
+    tones = mixer.distort(input, attenuation)
     middle = F64(setup.start()) + spacing * F64(point)
     signal = response.detect(tones, middle - spacing / 2.0, middle + spacing / 2.0)
     noise = floor * F64(10).pow((rng.float() - rng.float()) * noise_ripple / 10.0)

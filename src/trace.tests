@@ -55,6 +55,16 @@ test "a pulsed signal shows only at the points during which it's on" {
   for point, level in levels { expect (level > -21) == ((point + 1) % 100 <= 5) }
 }
 
+test "an overdriven mixer shows false signals, and automatic attenuation hides them" {
+  pair = [steady(99_900_000, 0), steady(100_100_000, 0)]
+  overdriven = sweep_of(pair, [:attenuation(0)]).levels
+  expect overdriven[200] == -30 and overdriven[400] == 0 and overdriven[800] == -30
+
+  automatic = sweep_of(pair, [])
+  expect automatic.levels[400] == 0
+  expect automatic.levels[200] < noise_floor(automatic.sweep.setup) + 3
+}
+
 test "any sweep can be recorded, and reads the same each time" (setup: Setup, started: u32) {
   sweep = Sweep { setup, started: Int(started) * 1s }
   expect record(scene.built_in, sweep) == record(scene.built_in, sweep)
