@@ -3,8 +3,10 @@ import ./errors { Problem }
 import ./hardware {
   Attenuation, Decibels, Filter, Frequency, PointCount, ReferenceLevel, Span, SweepTime,
 }
+import ./peaks { Excursion, Threshold }
 import ./scpi { Statement, read_number }
 import ./setup { Change, Linked }
+import ./trace { Hertz }
 import ./transfer { ByteOrder, Encoding }
 
 // A query has a reply, and an action has none.
@@ -18,6 +20,9 @@ pub type Action =
   | continuous(Bool)
   | encoding(Encoding)
   | byte_order(ByteOrder)
+  | marker(Hertz)
+  | excursion(Excursion)
+  | threshold(Threshold)
 
 // A setting takes a value, and can also be queried.
 pub table Setting       | pattern: Str {
@@ -36,6 +41,9 @@ pub table Setting       | pattern: Str {
   continuous            | "INITiate:CONTinuous"
   encoding              | "FORMat:[TRACe]:[DATA]"
   byte_order            | "FORMat:BORDer"
+  marker_frequency      | "CALCulate:MARKer1:X"
+  excursion             | "CALCulate:MARKer1:PEAK:EXCursion"
+  threshold             | "CALCulate:MARKer1:PEAK:THReshold"
 }
 
 // A reading can only be queried.
@@ -46,6 +54,8 @@ pub table Reading    | pattern: Str {
   operation_complete | "*OPC"
   trace              | "TRACe1:[DATA]"
   preamble           | "TRACe1:PREamble"
+  marker_level       | "CALCulate:MARKer1:Y"
+  peaks              | "CALCulate:PEAKs"
 }
 
 // An event takes no value, and can't be queried.
@@ -55,6 +65,10 @@ pub table Event | pattern: Str {
   wait          | "*WAI"
   initiate      | "INITiate:[IMMediate]"
   abort         | "ABORt"
+  highest_point | "CALCulate:MARKer1:MAXimum:[PEAK]"
+  next_peak     | "CALCulate:MARKer1:MAXimum:NEXT"
+  left_peak     | "CALCulate:MARKer1:MAXimum:LEFT"
+  right_peak    | "CALCulate:MARKer1:MAXimum:RIGHt"
 }
 
 // Reads the commands of one line, in order.
@@ -123,6 +137,9 @@ fn read_value(setting: Setting, text: Str) -> Action? {
     :continuous => :continuous(scpi.read_switch(text))
     :encoding => :encoding(read_encoding(text))
     :byte_order => :byte_order(read_byte_order(text))
+    :marker_frequency => :marker(Hertz.units(read_number(text, :hertz, 3)))
+    :excursion => :excursion(try Excursion.of(read_decibels(text, :decibels)))
+    :threshold => :threshold(try Threshold.of(read_decibels(text, :dbm)))
   }
 }
 

@@ -10,6 +10,9 @@ pub table Problem   | code: Int | message: Str {
   missing_parameter | -109      | "Missing parameter"
   undefined_header  | -113      | "Undefined header"
   invalid_suffix    | -131      | "Invalid suffix"
+  no_peak           | -200      | "Execution error: no peak found"
+  marker_off        | -200      | "Execution error: the marker is off"
+  marker_outside    | -200      | "Execution error: the marker is outside the span"
   settings_conflict | -221      | "Settings conflict"
   out_of_range      | -222      | "Data out of range"
   illegal_value     | -224      | "Illegal parameter value"

@@ -238,3 +238,59 @@ test "scripts that fight over the settings each get a trace that fits its preamb
     }
   })
 }
+
+// ## Peaks
+
+// This shows the real signals at 100, 101 and 103 MHz, and false ones at 99 and 102.
+const overdriven = "FREQ:CENT 100 MHz;SPAN 10 MHz;POW:ATT 0"
+
+fn step(connection: Str, direction: Str) -> Text {
+  ask(connection, "CALC:MARK:MAX:{direction};:CALC:MARK:X?")
+}
+
+test "a search goes down through the peaks, and then turns the marker off" with scenarios {
+  with_server(() => {
+    expect ask("a", "{overdriven};CALC:MARK:MAX;X?;Y?") == "100000000;-10"
+    expect [step("a", "NEXT"), step("a", "NEXT")] == ["101000000", "103000000"]
+    expect ask("a", "CALC:MARK:Y?") == "-55"
+    expect [step("a", "NEXT"), step("a", "NEXT")].sorted() == ["102000000", "99000000"]
+    expect next_error("a") == 0
+    expect [step("a", "NEXT"), step("a", "LEFT")] == [not_a_number, not_a_number]
+    expect ask("a", "SYST:ERR?") == `-200,"Execution error: no peak found"`
+  })
+}
+
+test "a search isn't disturbed by another script's search or settings" with scenarios {
+  with_server(() => {
+    _ = ask("a", "{overdriven};CALC:MARK:X 101.5 MHz")
+    expect step("a", "RIGHT") == "102000000"
+    expect ask("b", "FREQ:CENT 200 MHz;CALC:MARK:MAX;X?") == "201000000"
+    expect [step("a", "RIGHT"), step("a", "LEFT")] == ["103000000", "101000000"]
+    expect ask("a", "CALC:MARK:Y?;SYST:ERR?")
+      == `9.91E37;-200,"Execution error: the marker is outside the span"`
+  })
+}
+
+test "a search doesn't meet a drifting signal again in a later sweep" with scenarios {
+  with_server(() => {
+    expect ask("a", "FREQ:CENT 434 MHz;SPAN 10 MHz;CALC:MARK:MAX;X?") == "433000000"
+    wait(15s)
+    expect ask("a", "CALC:PEAK?").starts_with("1,4340")
+    expect step("a", "NEXT") == not_a_number
+  })
+}
+
+test "a search with no trace leaves no marker" with scenarios {
+  with_server(() => {
+    expect step("a", "NEXT") == not_a_number
+    expect ask("a", "CALC:MARK:MAX;INIT:CONT OFF;ABOR;CALC:MARK:MAX;X?") == not_a_number
+  })
+}
+
+test "the list of peaks obeys the threshold and the excursion" with scenarios {
+  with_server(() => {
+    expect ask("a", "{overdriven};CALC:MARK:PEAK:THR -58;THR?;CALC:PEAK?")
+      == "-58;3,100000000,-10,101000000,-10,103000000,-55"
+    expect ask("a", "CALC:MARK:PEAK:EXC 100 dB;EXC?;CALC:PEAK?") == "100;0"
+  })
+}

@@ -67,6 +67,10 @@ pub fn find(levels: [Decibels], criteria: Criteria) -> List<Int> {
   found
 }
 
+pub fn highest_first(levels: [Decibels], criteria: Criteria) -> List<Int> {
+  find(levels, criteria).sorted_by(point => -levels[point])
+}
+
 pub type Direction = next_highest | left | right
 
 // A walk keeps the trace on which it began. Noise reorders the peaks in each new sweep, and drift

@@ -3,6 +3,8 @@ import cores
 import server/listener { Connection, EndReason }
 import ./commands { Action, Event, Query, Reading, Setting }
 import ./errors { ErrorQueue, Problem }
+import ./marker { Marker }
+import ./peaks { Criteria, Direction }
 import ./scene { Scene }
 import ./scpi { seconds_text, switch_text }
 import ./state
@@ -17,6 +19,8 @@ pub type Session {
   encoding: Encoding = :ascii,
   byte_order: ByteOrder = :big_endian,
   fetched: Sweep? = none,  // the sweep behind the last trace that was sent
+  criteria: Criteria = Criteria {},
+  marker: Marker = Marker.off(),
 }
 
 pub fn Session.new(scene: Scene) -> Session { Session { scene } }
@@ -30,6 +34,9 @@ pub fn Session.perform(edit self, edit connection: Connection, action: Action) {
     :continuous(is_on) => state.change(instrument => instrument.set_continuous(is_on))
     :encoding(encoding) => @encoding = encoding
     :byte_order(order) => @byte_order = order
+    :marker(frequency) => @marker = Marker.at(frequency)
+    :excursion(excursion) => @criteria.excursion = excursion
+    :threshold(threshold) => @criteria.threshold = threshold
   }
 }
 
@@ -43,6 +50,13 @@ fn Session.handle(edit self, edit connection: Connection, event: Event) {
     :wait => @finish_single_sweep(edit connection)
     :initiate => state.change(instrument => instrument.initiate())
     :abort => state.change(instrument => instrument.abort())
+    :highest_point => {
+      @marker = Marker.off()  // If there's no trace, the last search's answer mustn't be read.
+      @marker = Marker.at_highest(@newest_trace(edit connection), @criteria)
+    }
+    :next_peak => @step_marker(edit connection, :next_highest)
+    :left_peak => @step_marker(edit connection, :left)
+    :right_peak => @step_marker(edit connection, :right)
   }
 }
 
@@ -77,6 +91,9 @@ fn Session.setting_text(self, setting: Setting) -> Text {
     :continuous => switch_text(instrument.is_continuous)
     :encoding => @encoding.keyword
     :byte_order => @byte_order.keyword
+    :marker_frequency => transfer.hertz_text(@marker.x())
+    :excursion => decibels_text(@criteria.excursion)
+    :threshold => decibels_text(@criteria.threshold)
   }
 }
 
@@ -91,6 +108,8 @@ fn Session.take_reading(edit self, edit connection: Connection, reading: Reading
     }
     :trace => return @fetch(edit connection)
     :preamble => transfer.preamble(@fetched else fail Problem.no_trace)
+    :marker_level => decibels_text(@marker.y(@newest_trace(edit connection)))
+    :peaks => @list_peaks(edit connection)
   }
 
   text.into_bytes()
@@ -104,6 +123,21 @@ fn Session.fetch(edit self, edit connection: Connection) -> List<u8> {
   newest = @newest_trace(edit connection)
   @fetched = newest.sweep
   transfer.encode(newest.levels, @encoding, @byte_order)
+}
+
+fn Session.step_marker(edit self, edit connection: Connection, direction: Direction) {
+  if not @marker.is_searching() {
+    newest = @newest_trace(edit connection)
+    @marker.begin_search(newest, @criteria)
+  }
+
+  @marker.step(direction)
+}
+
+fn Session.list_peaks(edit self, edit connection: Connection) -> Text {
+  newest = @newest_trace(edit connection)
+  points = peaks.highest_first(newest.levels, @criteria)
+  transfer.counted_list(points.map(point => transfer.point_text(newest, point)))
 }
 
 fn Session.newest_trace(edit self, edit connection: Connection) -> Trace {

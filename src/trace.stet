@@ -12,6 +12,28 @@ const noise_ripple = 2.5
 
 pub data Sweep { setup: Setup, started: Duration }
 
+// Points can be as little as 0.01 Hz apart.
+pub type Hertz = Decimal(3)
+
+pub fn Sweep.frequency_of(self, point: Int) -> Hertz {
+  require 0 <= point < @setup.points
+
+  Hertz.units(@setup.start() * 1000 + @setup.span * 1000 * point / (@setup.points - 1))
+}
+
+// So two peaks are never reported at the same frequency.
+pub proof fn frequencies_rise(sweep: Sweep, lower: Int, higher: Int) {
+  require 0 <= lower < higher < sweep.setup.points
+
+  claim sweep.frequency_of(lower) < sweep.frequency_of(higher)
+}
+
+pub fn Sweep.point_nearest(self, frequency: Hertz) -> Int? {
+  last = @setup.points - 1
+  if not (@frequency_of(0) <= frequency <= @frequency_of(last)) { return none }
+  (frequency - @frequency_of(0)).units.mul_div(last, @setup.span * 1000, :half_up)
+}
+
 // There's a level for each of the sweep's points, from the start frequency to the stop frequency.
 pub data Trace { sweep: Sweep, levels: List<Decibels> }
 

@@ -69,3 +69,9 @@ test "any sweep can be recorded, and reads the same each time" (setup: Setup, st
   sweep = Sweep { setup, started: Int(started) * 1s }
   expect record(scene.built_in, sweep) == record(scene.built_in, sweep)
 }
+
+test "a point's frequency leads back to it" (setup: Setup, seed: u16) {
+  sweep = Sweep { setup, started: 0s }
+  point = seed % setup.points
+  expect sweep.point_nearest(sweep.frequency_of(point)) == point
+}

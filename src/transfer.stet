@@ -1,7 +1,7 @@
 // How a trace is written for a script.
 import ./hardware { Decibels }
 import ./scpi { seconds_text, switch_text }
-import ./trace { Sweep }
+import ./trace { Hertz, Sweep, Trace }
 
 pub table Encoding | keyword: Str {
   ascii            | "ASC"
@@ -49,5 +49,18 @@ pub fn preamble(sweep: Sweep) -> Text {
   ]
   fields.join(",")
 }
+
+pub fn point_text(shown: Trace, point: Int) -> Text {
+  "{hertz_text(shown.sweep.frequency_of(point))},{decibels_text(shown.levels[point])}"
+}
+
+// The count comes first, so that an empty list isn't an empty line.
+pub fn counted_list(entries: [Text]) -> Text {
+  var text = "{entries.size}"
+  for entry in entries { text.add(",{entry}") }
+  text
+}
+
+pub fn hertz_text(frequency: Hertz) -> Text { frequency.text().without_trailing_zeros() }
 
 pub fn decibels_text(level: Decibels) -> Text { level.text().without_trailing_zeros() }
