@@ -56,6 +56,7 @@ pub table Reading    | pattern: Str {
   preamble           | "TRACe1:PREamble"
   marker_level       | "CALCulate:MARKer1:Y"
   peaks              | "CALCulate:PEAKs"
+  distortion         | "MEASure:DISTortion"
 }
 
 // An event takes no value, and can't be queried.

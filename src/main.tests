@@ -1,7 +1,7 @@
 // These tests run the real main on a simulated network and clock, so a wait takes no time and a
 // race can be repeated.
 import tasks
-import server/scenarios { checkpoint, send_sigterm, wait, write_bytes }
+import server/scenarios { checkpoint, close, send_sigterm, wait, write_bytes }
 
 const no_error = `0,"No error"`
 const identity = "Simulated,Swept Spectrum Analyzer,0,1.0"
@@ -292,5 +292,52 @@ test "the list of peaks obeys the threshold and the excursion" with scenarios {
     expect ask("a", "{overdriven};CALC:MARK:PEAK:THR -58;THR?;CALC:PEAK?")
       == "-58;3,100000000,-10,101000000,-10,103000000,-55"
     expect ask("a", "CALC:MARK:PEAK:EXC 100 dB;EXC?;CALC:PEAK?") == "100;0"
+  })
+}
+
+// ## The distortion check
+
+test "the check says which peaks are the instrument's own" with scenarios {
+  with_server(() => {
+    fields = ask("a", "{overdriven};MEAS:DIST?").split(',').map(field => copy field)
+    expect fields[..5].join(",") == "5,100000000,-10,0,REAL"
+    expect fields[1..].chunks(4).map(peak => "{peak[0]} {peak[3]}").sorted() == [
+      "100000000 REAL",
+      "101000000 REAL",
+      "102000000 DISTORTION",
+      "103000000 REAL",
+      "99000000 DISTORTION",
+    ]
+  })
+}
+
+test "the check takes two sweeps, and no script sees its attenuation" with scenarios {
+  with_server(() => {
+    (command, expected) = each(("POW:ATT 5", "5;0"), ("POW:ATT:AUTO ON", "25;1"))
+    expect ask("a", "{overdriven};{command};SWE:TIME 5;MEAS:DIST?") == ""
+    wait(7s)
+    expect ask("b", "POW:ATT?;ATT:AUTO?") == expected
+    _ = ask("b", "TRAC?")
+    expect ask("b", "TRAC:PRE?").split(',').get(5) == expected.cut(';').0
+    expect ask("a", "") == ""
+
+    if each(true, false) { close("a") } else { expect ask("a", "").contains("REAL") }
+    expect ask("b", "POW:ATT?;ATT:AUTO?") == expected
+  })
+}
+
+test "a change during the check doesn't spoil it" with scenarios {
+  with_server(() => {
+    _ = ask("a", "{overdriven};SWE:TIME 1;MEAS:DIST?")
+    _ = ask("b", "*RST")
+    reply = ask("a", "")
+    expect reply.count("REAL") == 3 and reply.count("DISTORTION") == 2
+  })
+}
+
+test "the check is refused if the attenuator can't go 10 dB higher" with scenarios {
+  with_server(() => {
+    expect ask("a", "POW:ATT 61;MEAS:DIST?") == not_a_number
+    expect next_error("a") == -221
   })
 }

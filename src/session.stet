@@ -2,6 +2,7 @@
 import cores
 import server/listener { Connection, EndReason }
 import ./commands { Action, Event, Query, Reading, Setting }
+import ./distortion_check
 import ./errors { ErrorQueue, Problem }
 import ./marker { Marker }
 import ./peaks { Criteria, Direction }
@@ -110,6 +111,7 @@ fn Session.take_reading(edit self, edit connection: Connection, reading: Reading
     :preamble => transfer.preamble(@fetched else fail Problem.no_trace)
     :marker_level => decibels_text(@marker.y(@newest_trace(edit connection)))
     :peaks => @list_peaks(edit connection)
+    :distortion => @check_distortion(edit connection)
   }
 
   text.into_bytes()
@@ -138,6 +140,21 @@ fn Session.list_peaks(edit self, edit connection: Connection) -> Text {
   newest = @newest_trace(edit connection)
   points = peaks.highest_first(newest.levels, @criteria)
   transfer.counted_list(points.map(point => transfer.point_text(newest, point)))
+}
+
+// The check's sweeps have their own copy of the settings, so there's no attenuation to put back if
+// the script disconnects, and other scripts never see the raised one.
+fn Session.check_distortion(edit self, edit connection: Connection) -> Text {
+  claim state.change never called
+
+  instrument = state.current()
+  first = Sweep { setup: instrument.setup, started: instrument.now }
+  second = distortion_check.second_sweep(first)
+  @waiter.wait_until(edit connection, first.started + first.setup.sweep_time() * 2)
+
+  shown = @record(first)
+  findings = distortion_check.compare(shown, @record(second), @criteria)
+  transfer.counted_list(findings.map(found => transfer.finding_text(shown, found)))
 }
 
 fn Session.newest_trace(edit self, edit connection: Connection) -> Trace {

@@ -1,4 +1,5 @@
-// How a trace is written for a script.
+// How traces, and what is found in them, are written for a script.
+import ./distortion_check { Finding }
 import ./hardware { Decibels }
 import ./scpi { seconds_text, switch_text }
 import ./trace { Hertz, Sweep, Trace }
@@ -52,6 +53,10 @@ pub fn preamble(sweep: Sweep) -> Text {
 
 pub fn point_text(shown: Trace, point: Int) -> Text {
   "{hertz_text(shown.sweep.frequency_of(point))},{decibels_text(shown.levels[point])}"
+}
+
+pub fn finding_text(shown: Trace, found: Finding) -> Text {
+  "{point_text(shown, found.point)},{decibels_text(found.drop)},{found.verdict.keyword}"
 }
 
 // The count comes first, so that an empty list isn't an empty line.

@@ -28,6 +28,14 @@ pub fn Waiter.wait_for_sweep(edit self, edit connection: Connection) -> Sweep? {
   }
 }
 
+pub fn Waiter.wait_until(edit self, edit connection: Connection, time: Duration) {
+  loop {
+    remaining = time - state.current().now
+    if remaining <= 0s { return }
+    @pause(edit connection, remaining, () => false)
+  }
+}
+
 // This returns within a second, so that a shutdown is noticed during a long sweep.
 fn Waiter.pause(
   edit self,
