@@ -341,3 +341,14 @@ test "the check is refused if the attenuator can't go 10 dB higher" with scenari
     expect next_error("a") == -221
   })
 }
+
+// ## Scenes
+
+test "a scene file replaces the built-in signals" with scenarios {
+  scenarios.run(
+    main,
+    settings: ["--listen", "127.0.0.1:8090", "--scene", "scene.json"],
+    files: [("scene.json", `{"signals": [{"hertz": 2400000000, "dbm": -5}]}`)],
+    () => { expect ask("a", "CALC:PEAK?") == "1,2400000000,-5" },
+  )
+}

@@ -1,18 +1,30 @@
 // The made-up signals at the instrument's input. Times are counted from when it was switched on.
+import json { Json }
+import time { Milliseconds }
 import ./hardware { Decibels, Frequency }
 
+// The mixer's work at each point grows with the square of this.
+const max_signals = 32
+
 type SignalLevel = Decibels where -200 <= it <= 10
-type Interval = Duration where it > 0s
+type Interval = Milliseconds where it > 0s, "must be above 0"
+type Signals = List<Signal> where it.size <= max_signals
 
 // A signal is steady unless it has a drift or a pulse.
 pub data Signal { hertz: Frequency, dbm: SignalLevel, drift: Drift? = none, pulse: Pulse? = none }
 
 // The signal glides to another frequency in `time`, comes back as fast, and does so again.
 pub data Drift { to_hertz: Frequency, time: Interval }
+Drift is Json { time as "ms" }
 
 pub data Pulse { on: Interval, off: Interval }
 
-pub data Scene { signals: List<Signal> }
+Pulse is Json {
+  on as "on_ms"
+  off as "off_ms"
+}
+
+pub data Scene is Json { signals: Signals }
 
 // What a signal does during one point of a sweep: the frequencies that it covers, and its power.
 pub data Tone { low: Int, high: Int, milliwatts: F64 } where low <= high

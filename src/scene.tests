@@ -30,3 +30,26 @@ test "a pulse counts if it's on at any moment of the interval" (
   expect pulse.is_on_during(Int(from) * 1us, (from + length - 1) * 1us)
     == List.filled_by(length, i => from + i).any(time => time % (on + off) < on)
 }
+
+test "a scene is read from JSON" {
+  text = `{"signals": [{"hertz": 1500000000, "dbm": -20.5, "drift": {"to_hertz": 7, "ms": 2000},`
+    + ` "pulse": {"on_ms": 0.01, "off_ms": 1}}]}`
+  expect json.decode<Scene>(text).signals == [
+    Signal {
+      hertz: 1_500_000_000,
+      dbm: -20.5,
+      drift: Drift { to_hertz: 7, time: 2s },
+      pulse: Pulse { on: 10us, off: 1ms },
+    },
+  ]
+}
+
+test "a signal that's out of range is refused" {
+  fields = each(
+    `"hertz": 3000000001, "dbm": 0`,
+    `"hertz": 1, "dbm": 11`,
+    `"hertz": 1, "dbm": 0, "drift": {"to_hertz": 2, "ms": 0}`,
+    `"hertz": 1, "dbm": 0, "pulse": {"on_ms": 0, "off_ms": 0}`,
+  )
+  expect json.try_decode<Scene>(`{"signals": [{` + fields + "}]}") is none
+}
