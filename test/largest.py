@@ -1,0 +1,73 @@
+#!/usr/bin/env python3
+"""Drives the built server as an engineer's scripts would, at the largest sizes that it allows."""
+import json
+import os
+import socket
+import struct
+import subprocess
+from concurrent.futures import ThreadPoolExecutor
+from contextlib import contextmanager
+
+PORT = int(os.environ["PORT"])
+COMMAND = [os.environ["PROGRAM"], "--listen", f"127.0.0.1:{PORT}"]
+LARGEST = "SWE:POIN 10001;FORM REAL,32"
+
+
+@contextmanager
+def server(*options):
+    process = subprocess.Popen(COMMAND + list(options), stdout=subprocess.PIPE)
+    try:
+        assert process.stdout.readline().startswith(b"listening")
+        yield
+    finally:
+        process.terminate()
+        assert process.wait(10) == 0
+
+
+def send(line):
+    """Sends one line and closes the sending side, as netcat does. Returns the reply's stream."""
+    with socket.create_connection(("127.0.0.1", PORT), timeout=60) as connection:
+        connection.sendall(line.encode() + b"\n")
+        connection.shutdown(socket.SHUT_WR)
+        return connection.makefile("rb")
+
+
+def read_trace(reply, separator):
+    assert reply.read(1) == b"#"
+    size = int(reply.read(int(reply.read(1))))
+    levels = struct.unpack(f">{size // 4}f", reply.read(size))
+    assert reply.read(1) == separator and len(levels) == 10001
+    return levels
+
+
+def retune_and_fetch(client):
+    """The 103 MHz signal is where the preamble puts it, whoever tuned the instrument last."""
+    reply = send(f"{LARGEST};FREQ:CENT {103_000 + client} kHz;:TRAC?;TRAC:PRE?")
+    levels = read_trace(reply, b";")
+    start, stop = map(int, reply.readline().split(b",")[:2])
+    assert start + levels.index(max(levels)) * (stop - start) // 10000 == 103_000_000
+
+
+def scene_of(count):
+    signals = [{"hertz": 1_000_000 + 10_007 * i, "dbm": 10} for i in range(count)]
+    with open("scene.json", "w") as file:
+        json.dump({"signals": signals}, file)
+    return ["--scene", "scene.json"]
+
+
+with server():
+    assert send("FREQ:CENT 103 MHz;SPAN 1 MHz;BAND 3 kHz;POW:ATT 0;*OPC?").read() == b"1\n"
+    with ThreadPoolExecutor(100) as pool:
+        list(pool.map(retune_and_fetch, range(100)))
+
+    # The longest line asks for 27 MB, which is more than a connection may hold.
+    count = (4096 - len(LARGEST)) // len(";TRAC?")
+    reply = send(LARGEST + ";TRAC?" * count)
+    for separator in [b";"] * (count - 1) + [b"\n"]:
+        read_trace(reply, separator)
+
+# The most signals, with all of their products inside the filter at every point.
+with server(*scene_of(32)):
+    read_trace(send(f"{LARGEST};FREQ:STOP 5 MHz;BAND 3 MHz;POW:ATT 0;TRAC?"), b"\n")
+
+assert subprocess.run(COMMAND + scene_of(33), timeout=10).returncode == 2
