@@ -10,3 +10,19 @@
 3. A trace that I fetch comes from one complete sweep under one set of settings, whatever other scripts do meanwhile.
 4. Stepping through peaks never takes me to the same one twice, and misses none.
 5. The distortion check never calls a real signal distortion, or distortion a real signal, and it leaves my settings alone.
+
+## Other rules
+- All connections share the settings and the sweep. Each has its own error queue, data format, marker, excursion and threshold. `*RST` resets what's shared and the sender's own, apart from its errors.
+- A value that's out of range, or a filter width that doesn't exist, is refused and not adjusted. Extra digits are rounded off: to 1 Hz, 1 µs, 1 dB of attenuation, and 0.001 for levels and the marker.
+- Center and span, and start and stop, are two views of one setting. Setting one of a pair keeps the other, or is refused with -221. So to move up the band, set the stop first.
+- A sweep may hang over either end of the band, since moving the center never narrows the span.
+- Any change to the settings discards the trace, and restarts a sweep that's under way. After a single sweep has ended, a change leaves nothing to fetch (-230) until `INIT`. Repeating a setting changes nothing.
+- `INIT`, and switching `INIT:CONT` either way, discard the trace and begin a sweep.
+- A search keeps the sweep, excursion and threshold with which it began, until `CALC:MARK:MAX`, `CALC:MARK:X` or `*RST`. So a script can zoom in on each peak between steps. After `CALC:MARK:X`, the first step begins a search from there.
+- The first and last points of a trace are never peaks. A pulsed signal can show as several peaks, or be missed by a fast sweep, as on a bench instrument.
+- Each point shows the most power seen in its slice of time and frequency. A pulse shows its full level however short it is.
+- The noise is -150 dBm/Hz plus the attenuation, give or take 2.5 dB. The mixer makes second- and third-order products of each signal and each pair, with intercepts of 55 and 15 dBm. It doesn't compress.
+- The distortion check takes two sweep times, under the settings with which it began, and `ABOR` doesn't stop it. Both sweeps see the same stretch of the signals. Above 60 dB of attenuation it's refused with -221.
+- A peak is `DISTORTION` if it drops by 6 dB or more, though a real signal that's at least 6 dB weaker may lie under it. It's `REAL` if it drops by at most 1 dB and stays 6 dB above the raised noise. Otherwise it's `UNSURE`, and a narrower filter may settle it.
+- A command that can't be read (-1xx) gets no reply, and drops the rest of its line. After other errors the line goes on. The queue holds 32 errors.
+- A connection is closed after a line of over 4096 bytes, or an hour of silence, or sooner if it's idle and the server is full. One that has closed its sending side waits at most a minute more for sweeps.
