@@ -1,5 +1,5 @@
 import ./helpers { steady, sweep_of }
-import ./scene { Drift, Pulse, Scene, Signal }
+import ./scene { Drift, Pulse, Scene, Signal, milliwatts }
 import ./setup { Change }
 
 // Each peak's point and verdict, from left to right.
@@ -68,4 +68,29 @@ test "no verdict is wrong, even on noise" (levels: Map<Megahertz, Dbm>, attenuat
       :unsure => {}
     }
   }
+}
+
+// Carriers on one frequency, which add up.
+type CarrierCount = Int where 0 <= it <= 8
+type CarrierDbm = Int where -40 <= it <= -28
+data Stack { count: CarrierCount, dbm: CarrierDbm }
+
+// Point 27 covers 80, 81 and 82 MHz, and the strong pair puts a product of -30 dBm at 80 MHz.
+test "a peak that's mostly real is never distortion, however it's shared" (stacks: [Stack; 3]) {
+  var signals: List<Signal> = [steady(100_000_000, 0), steady(120_000_000, 0)], real_power = 0.0
+  for i, stack in stacks {
+    level = Decibels.units(stack.dbm * 1000)
+    signals.grow_by(stack.count, steady((80 + i) * 1_000_000, level))
+    real_power = max(real_power, F64(stack.count) * milliwatts(level))
+  }
+
+  first = sweep_of(signals, [
+    :start(0),
+    :stop(300_000_000),
+    :points(101),
+    :filter(:khz_100),
+    :attenuation(0),
+  ])
+  found = findings(signals, first).first_where(found => found.point == 27) else panic("no peak")
+  if real_power > milliwatts(first.levels[27]) / 2.0 { expect found.verdict != :distortion }
 }

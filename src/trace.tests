@@ -75,3 +75,107 @@ test "a point's frequency leads back to it" (setup: Setup, seed: u16) {
   point = seed % setup.points
   expect sweep.point_nearest(sweep.frequency_of(point)) == point
 }
+
+// ## Crowded scenes
+
+// A slow model of the detector, which tries the whole of a point's slice in small steps.
+fn most_power_seen(tones: [Tone], setup: Setup, point: Int) -> F64 {
+  Response { width, gain } = Response(setup)
+  spacing = F64(setup.span) / F64(setup.points - 1)
+  end = F64(setup.start()) + spacing * (F64(point) + 0.5)
+  var tuning = end - spacing, most = 0.0
+  loop {
+    var total = 0.0, nearest_edge = F64.infinity()
+    for tone in tones {
+      (low, high) = (F64(tone.low), F64(tone.high))
+      widths_away = (tuning - tuning.clamp(low, high)) / width
+      total += tone.milliwatts * gain * F64(0.5).pow(4.0 * widths_away * widths_away)
+      nearest_edge = min(nearest_edge, min((tuning - low).abs(), (tuning - high).abs()))
+    }
+
+    most = max(most, total)
+    if tuning == end { return most }
+
+    // A step misses at most 0.002 dB. The total is flat where no tone ends within five widths.
+    tuning = min(tuning + max(width / 40.0, nearest_edge - 5.0 * width), end)
+  }
+}
+
+fn input_at(signals: [Signal], sweep: Sweep, point: Int) -> List<Tone> {
+  time = sweep.setup.sweep_time()
+  Scene { signals }.tones_during(
+    sweep.started + time * point / sweep.setup.points,
+    sweep.started + time * (point + 1) / sweep.setup.points,
+  )
+}
+
+// A crowd's signals are within a few filter widths of each other, and of similar strength.
+type Tenths = Int where -30 <= it <= 30  // of the filter's width
+type Weaker = Int where 0 <= it <= 12    // dB
+type Behavior = steady | pulsed | drifting(Tenths)
+data Member { offset: Tenths, weaker: Weaker, behavior: Behavior }
+type Members = List<Member> where it.size <= 6
+
+// A point's slice is from a hundredth of the filter's width to 3000 times it.
+table View     | filter: hardware.Filter | spacing: Int | time: Duration {
+  zoomed_in    | :khz_100                | 1000         | 10ms
+  narrow       | :khz_100                | 30_000       | 10ms
+  matched      | :khz_100                | 100_000      | 10ms
+  wide         | :khz_100                | 700_000      | 100ms
+  widest       | :khz_10                 | 30_000_000   | 100s
+  uncalibrated | :khz_10                 | 100_000      | 10ms
+}
+
+data Crowd { members: Members, view: View, is_overdriven: Bool, is_between_points: Bool }
+
+fn Crowd.sweep(self) -> Sweep {
+  setup = setup_with([
+    :span(@view.spacing * 100),
+    :points(101),
+    :filter(@view.filter),
+    :sweep_time(@view.time),
+    :attenuation(0),
+  ])
+  Sweep { setup, started: 0s }
+}
+
+fn Crowd.signals(self) -> List<Signal> {
+  setup = @sweep().setup
+  middle = setup.center + if @is_between_points { @view.spacing / 2 } else { 0 }
+  tenth = (Response(setup).width / 10.0).to_int() else panic("a width is finite")
+  strongest: Decibels = if @is_overdriven { 10 } else { -30 }
+  @members.map(member => {
+    signal = steady(middle + member.offset * tenth, strongest - hardware.decibels(member.weaker))
+    match member.behavior {
+      :steady => signal
+      :pulsed => Signal { ..signal, pulse: Pulse { on: @view.time / 500, off: @view.time / 60 } }
+      :drifting(to) => Signal {
+        ..signal,
+        drift: Drift { to_hertz: middle + to * tenth, time: @view.time / 30 },
+      }
+    }
+  })
+}
+
+test "each point shows the most power that the filter passes in its slice" (crowd: Crowd) {
+  (signals, sweep) = (crowd.signals(), crowd.sweep())
+  floor = noise_floor(sweep.setup)
+  for point, level in record(Scene { signals }, sweep).levels {
+    most = most_power_seen(mixer.distort(input_at(signals, sweep, point), 0), sweep.setup, point)
+    expect level >= to_dbm(most + milliwatts(floor - 2.5)) - 0.05
+    expect level <= to_dbm(most + milliwatts(floor + 2.5)) + 0.05
+  }
+}
+
+// Both sweeps begin at the same time, so they have the same noise.
+test "adding a signal never lowers a point" (crowd: Crowd) {
+  (signals, sweep) = (crowd.signals(), crowd.sweep())
+  with_all = record(Scene { signals }, sweep).levels
+  for added in 0..signals.size {
+    var others = copy signals
+    others.remove(added)
+    for point, level in record(Scene { signals: others }, sweep).levels {
+      expect with_all[point] >= level - 0.05
+    }
+  }
+}
