@@ -2,9 +2,10 @@
 // never a half-written one for a script to see.
 import math { pi }
 import random
+import ./detector { Response }
 import ./hardware { Decibels }
 import ./mixer
-import ./scene { Scene, Tone, milliwatts }
+import ./scene { Scene, milliwatts }
 import ./setup { Setup }
 
 // How far the noise strays from its floor, either way, in dB.
@@ -47,7 +48,7 @@ pub fn record(scene: Scene, sweep: Sweep) -> Trace {
   claim result.sweep == sweep and result.levels.size == sweep.setup.points
 
   setup = sweep.setup
-  response = Response(setup)
+  response = response_of(setup)
   sweep_time = setup.sweep_time()
   attenuation = setup.attenuation()
   spacing = F64(setup.span) / F64(setup.points - 1)
@@ -75,12 +76,9 @@ fn to_dbm(power: F64) -> Decibels {
   Decibels.from_float(10.0 * power.log10(), :half_even) else panic("there's always some noise")
 }
 
-// The shape of a Gaussian filter as it's swept.
-type Response { width: F64, gain: F64 }
-
 // A filter that's swept too fast shows a signal wider and lower. The small error at the fastest
 // calibrated rate is corrected for.
-fn Response.new(setup: Setup) -> Response {
+fn response_of(setup: Setup) -> Response {
   width = F64(setup.filter().width)
   rate = F64(setup.span) / setup.sweep_time().float_seconds() / (width * width)
   widening = if setup.is_uncalibrated() { smear(rate) / smear(0.4) } else { 1.0 }
@@ -88,19 +86,3 @@ fn Response.new(setup: Setup) -> Response {
 }
 
 fn smear(rate: F64) -> F64 { (2.0 * F64(2).ln() / pi * rate).hypot(1.0) }
-
-// A peak detector: the power where the strongest tone peaks, as the filter passes from `low` to
-// `high`. So a narrow filter can't lose a signal between two points.
-fn Response.detect(self, tones: [Tone], low: F64, high: F64) -> F64 {
-  strongest = tones.max_by(tone => @power(tone, low, high)) else return 0.0
-  tuning = F64(strongest.low).clamp(low, high)
-  tones.sum(tone => @power(tone, tuning, tuning))
-}
-
-// The most of a tone that gets through while the filter is tuned between `low` and `high`.
-fn Response.power(self, tone: Tone, low: F64, high: F64) -> F64 {
-  distance = max(max(F64(tone.low) - high, low - F64(tone.high)), 0.0)
-  half_widths = 2.0 * distance / @width
-  if half_widths > 10.0 { return 0.0 }  // That's 300 dB down.
-  tone.milliwatts * @gain * (-half_widths * half_widths).exp2()
-}

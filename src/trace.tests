@@ -1,5 +1,5 @@
 import ./helpers { setup_with, steady, sweep_of }
-import ./scene { Drift, Pulse, Signal }
+import ./scene { Drift, Pulse, Signal, Tone }
 import ./setup { Change }
 
 fn highest(levels: [Decibels]) -> Decibels { levels.max() else panic("a trace has points") }
@@ -80,7 +80,7 @@ test "a point's frequency leads back to it" (setup: Setup, seed: u16) {
 
 // A slow model of the detector, which tries the whole of a point's slice in small steps.
 fn most_power_seen(tones: [Tone], setup: Setup, point: Int) -> F64 {
-  Response { width, gain } = Response(setup)
+  Response { width, gain } = response_of(setup)
   spacing = F64(setup.span) / F64(setup.points - 1)
   end = F64(setup.start()) + spacing * (F64(point) + 0.5)
   var tuning = end - spacing, most = 0.0
@@ -126,23 +126,23 @@ table View     | filter: hardware.Filter | spacing: Int | time: Duration {
   uncalibrated | :khz_10                 | 100_000      | 10ms
 }
 
-data Crowd { members: Members, view: View, is_overdriven: Bool, is_between_points: Bool }
-
-fn Crowd.sweep(self) -> Sweep {
+fn View.sweep(self) -> Sweep {
   setup = setup_with([
-    :span(@view.spacing * 100),
+    :span(@spacing * 100),
     :points(101),
-    :filter(@view.filter),
-    :sweep_time(@view.time),
+    :filter(@filter),
+    :sweep_time(@time),
     :attenuation(0),
   ])
   Sweep { setup, started: 0s }
 }
 
+data Crowd { members: Members, view: View, is_overdriven: Bool, is_between_points: Bool }
+
 fn Crowd.signals(self) -> List<Signal> {
-  setup = @sweep().setup
+  setup = @view.sweep().setup
   middle = setup.center + if @is_between_points { @view.spacing / 2 } else { 0 }
-  tenth = (Response(setup).width / 10.0).to_int() else panic("a width is finite")
+  tenth = (response_of(setup).width / 10.0).to_int() else panic("a width is finite")
   strongest: Decibels = if @is_overdriven { 10 } else { -30 }
   @members.map(member => {
     signal = steady(middle + member.offset * tenth, strongest - hardware.decibels(member.weaker))
@@ -158,7 +158,7 @@ fn Crowd.signals(self) -> List<Signal> {
 }
 
 test "each point shows the most power that the filter passes in its slice" (crowd: Crowd) {
-  (signals, sweep) = (crowd.signals(), crowd.sweep())
+  (signals, sweep) = (crowd.signals(), crowd.view.sweep())
   floor = noise_floor(sweep.setup)
   for point, level in record(Scene { signals }, sweep).levels {
     most = most_power_seen(mixer.distort(input_at(signals, sweep, point), 0), sweep.setup, point)
@@ -169,7 +169,7 @@ test "each point shows the most power that the filter passes in its slice" (crow
 
 // Both sweeps begin at the same time, so they have the same noise.
 test "adding a signal never lowers a point" (crowd: Crowd) {
-  (signals, sweep) = (crowd.signals(), crowd.sweep())
+  (signals, sweep) = (crowd.signals(), crowd.view.sweep())
   with_all = record(Scene { signals }, sweep).levels
   for added in 0..signals.size {
     var others = copy signals
@@ -178,4 +178,11 @@ test "adding a signal never lowers a point" (crowd: Crowd) {
       expect with_all[point] >= level - 0.05
     }
   }
+}
+
+test "a lone signal reads exactly, wherever it lies in its slice" (view: View, place: u16) {
+  sweep = view.sweep()
+  signal = steady(sweep.setup.center + view.spacing * Int(place) / 65_536, 0)
+  level = highest(record(Scene { signals: [signal] }, sweep).levels)
+  expect level == to_dbm(response_of(sweep.setup).gain)
 }
