@@ -5,6 +5,7 @@ import os
 import socket
 import struct
 import subprocess
+import time
 from concurrent.futures import ThreadPoolExecutor
 from contextlib import contextmanager
 
@@ -48,8 +49,15 @@ def retune_and_fetch(client):
     assert start + levels.index(max(levels)) * (stop - start) // 10000 == 103_000_000
 
 
-def scene_of(count):
-    signals = [{"hertz": 1_000_000 + 10_007 * i, "dbm": 10} for i in range(count)]
+def fetch_promptly(settings):
+    """This takes two or three seconds at most. The limit leaves room for a slow, busy machine."""
+    began = time.monotonic()
+    read_trace(send(f"{LARGEST};{settings};POW:ATT 0;TRAC?"), b"\n")
+    assert time.monotonic() - began < 10
+
+
+def scene_of(count, **behavior):
+    signals = [{"hertz": 1_000_000 + 10_007 * i, "dbm": 10, **behavior} for i in range(count)]
     with open("scene.json", "w") as file:
         json.dump({"signals": signals}, file)
     return ["--scene", "scene.json"]
@@ -68,6 +76,10 @@ with server():
 
 # The most signals, with all of their products inside the filter at every point.
 with server(*scene_of(32)):
-    read_trace(send(f"{LARGEST};FREQ:STOP 5 MHz;BAND 3 MHz;POW:ATT 0;TRAC?"), b"\n")
+    fetch_promptly("FREQ:STOP 5 MHz;BAND 3 MHz")
+
+# And with each of them crossing the whole band during every point, whose slice is 10 filters wide.
+with server(*scene_of(32, drift={"to_hertz": 3_000_000_000, "ms": 0.01})):
+    fetch_promptly("BAND 30 kHz;SWE:TIME 1")
 
 assert subprocess.run(COMMAND + scene_of(33), timeout=10).returncode == 2
