@@ -1,15 +1,16 @@
 # Notes
 
 ## Open questions
-- **May the distortion check run while the attenuation is fixed by hand?** The spec says that the check changes the attenuation, and that a fixed setting is never changed automatically. Fixing it low is the usual way to overdrive the instrument, so the check runs. It takes two sweeps of its own, which nobody can fetch, and never writes a setting.
-- **What is the attenuation linked to?** The spec doesn't say how. On automatic it follows the filter, and so the span and the sweep time, and also a reference level, which is the strongest signal that the user expects. Nothing follows the attenuation, and the span has no automatic mode.
+- **Is a signal still "lone" where its own harmonics overlap it, or each other, in the filter?** A lone signal should read exactly as it always has, but the mixer's products count toward a point's total. That takes a signal within a few filter widths of 0 Hz, or one that drifts far during one point. There the total wins, as rule 6 asks.
 
 ## Rules that must always hold
 1. A setting that I fixed stays as I set it, until someone sets it again, puts it back on automatic or resets the instrument.
 2. A sweep is marked uncalibrated exactly when it's too fast for its filter, and the automatic settings never cause that if they could avoid it.
 3. A trace that I fetch comes from one complete sweep under one set of settings, whatever other scripts do meanwhile.
 4. Stepping through peaks never takes me to the same one twice, and misses none.
-5. The distortion check never calls a real signal distortion, or distortion a real signal, and it leaves my settings alone.
+5. The distortion check never calls a real signal distortion, or distortion a real signal, and it leaves my settings alone. It never calls a peak distortion when most of its power is real.
+6. A point shows the most power that the filter saw in its slice, however wide the slice is.
+7. Noise apart, and with the same settings, adding a signal never lowers a point by more than 0.05 dB.
 
 ## Other rules
 - All connections share the settings and the sweep. Each has its own error queue, data format, marker, excursion and threshold. `*RST` resets what's shared and the sender's own, apart from its errors.
@@ -20,8 +21,12 @@
 - `INIT`, and switching `INIT:CONT` either way, discard the trace and begin a sweep.
 - A search keeps the sweep, excursion and threshold with which it began, until `CALC:MARK:MAX`, `CALC:MARK:X` or `*RST`. So a script can zoom in on each peak between steps. After `CALC:MARK:X`, the first step begins a search from there.
 - The first and last points of a trace are never peaks. A pulsed signal can show as several peaks, or be missed by a fast sweep, as on a bench instrument.
-- Each point shows the most power seen in its slice of time and frequency. A pulse shows its full level however short it is.
+- Noise apart, a point is within 0.05 dB of the greatest total of signals and products that the filter passes at any one tuning in its slice, calibrated or not. So signals that the filter tells apart aren't added together. Markers, peak lists and the distortion check use these levels.
+- A pulsed signal counts in full if it's on at any time during a point, and a drifting one at every frequency that it covers then.
+- The largest scene, at 10,001 points, gives its trace within a few seconds.
+- Nothing follows the attenuation, and the span has no automatic mode.
 - The noise is -150 dBm/Hz plus the attenuation, give or take 2.5 dB. The mixer makes second- and third-order products of each signal and each pair, with intercepts of 55 and 15 dBm. It doesn't compress.
+- The distortion check may run while the attenuation is fixed, since it takes two sweeps of its own, which nobody can fetch, and never writes the setting.
 - The distortion check takes two sweep times, under the settings with which it began, and `ABOR` doesn't stop it. Both sweeps see the same stretch of the signals. Above 60 dB of attenuation it's refused with -221.
 - A peak is `DISTORTION` if it drops by 6 dB or more, though a real signal that's at least 6 dB weaker may lie under it. It's `REAL` if it drops by at most 1 dB and stays 6 dB above the raised noise. Otherwise it's `UNSURE`, and a narrower filter may settle it.
 - A command that can't be read (-1xx) gets no reply, and drops the rest of its line. After other errors the line goes on. The queue holds 32 errors.

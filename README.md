@@ -101,11 +101,13 @@ The built-in ones are steady at 100 and 101 MHz (-10 dBm) and at 103 MHz (-55 dB
 
 A drift takes `ms` each way, and repeats.
 
+Each point of a trace covers the frequencies that are nearest to it. Noise apart, it shows the most power that the filter passes at any one tuning among them, to within 0.05 dB. So a wide span shows signals as high as a narrow one does with the same filter, if both are calibrated.
+
 ## What's proved, and what's only tested
 
 1. **Fixed settings.** It's proved that an accepted setting reads back as it was set, and that a change leaves every other fixed setting alone. Starting and stopping sweeps changes none.
 2. **Calibration.** It's proved that a sweep counts as uncalibrated exactly when it's too fast for its filter. That never happens with an automatic filter, nor with an automatic sweep time unless 4000 s is too fast.
-3. **Traces.** It's proved that the sweep which the instrument offers has run to its end with no change of settings, and that its trace has a level for each point. The levels, their encoding, and fetching while other scripts change things are only tested.
+3. **Traces.** It's proved that the sweep which the instrument offers has run to its end with no change of settings, and that its trace has a level for each point. The levels, their encoding, and fetching while other scripts change things are only tested. The levels are compared with a slow scan of each point's slice, on generated scenes.
 4. **Peaks.** It's proved that a search finds exactly the peaks, never returns to one, and only runs out when none is left in that direction. Any two peaks have a dip between them, and different frequencies. The order of the steps, and the marker that takes them, are only tested.
 5. **The distortion check.** It's proved that it makes no change to the instrument, and that its second sweep differs from its first only by 10 dB of attenuation. Its verdicts are only tested, on generated scenes too.
 
