@@ -26,6 +26,8 @@ pub fn Response.detect(self, tones: [Tone], low: F64, high: F64) -> F64 {
   if nearby.is_empty() { return 0.0 }
   if @half_widths(high - low) > max_scan {
     middle = (low + high) / 2.0
+
+    // allow(may-not-terminate): Each call halves the slice, and none is split below `max_scan`.
     return max(@detect(nearby, low, middle), @detect(nearby, middle, high))
   }
 
