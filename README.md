@@ -101,7 +101,7 @@ The built-in ones are steady at 100 and 101 MHz (-10 dBm) and at 103 MHz (-55 dB
 
 A drift takes `ms` each way, and repeats.
 
-Each point of a trace covers the frequencies that are nearest to it. Noise apart, it shows the most power that the filter passes at any one tuning among them, to within 0.05 dB. So a wide span shows signals as high as a narrow one does with the same filter, if both are calibrated.
+Each point of a trace covers the frequencies that are nearest to it. Noise apart, it shows the most power that the filter passes at any one tuning among them, to within 0.05 dB. So a wide span shows steady signals as high as a narrow one does with the same filter, if both are calibrated.
 
 ## What's proved, and what's only tested
 
