@@ -53,6 +53,11 @@ pub fn Setup.is_automatic(self, setting: Linked) -> Bool {
 // On automatic, this is the narrowest filter that's at least a hundredth of the span, or else the
 // widest, and that settles in the time that there is.
 pub fn Setup.filter(self) -> Filter {
+  claim if @is_automatic(:filter) {
+    will_do(result, self)
+      and every other: Filter { other.width >= result.width or not will_do(other, self) }
+  }
+
   if @fixed_filter is some(fixed) { return fixed }
   time = @fixed_sweep_time else hardware.max_sweep_time
   Filter.all.first_where(
@@ -61,24 +66,43 @@ pub fn Setup.filter(self) -> Filter {
   ) else panic("the widest filter settles in the shortest sweep")
 }
 
+spec fn will_do(filter: Filter, setup: Setup) -> Bool {
+  (100 * filter.width >= setup.span or filter.width == 3_000_000)
+    and not is_too_fast(setup.span, filter, setup.fixed_sweep_time else 4000s)
+}
+
 // On automatic, this is as fast as the filter allows, within what the instrument can do.
 pub fn Setup.sweep_time(self) -> SweepTime {
+  claim if @is_automatic(:sweep_time) {
+    (result == 4000s or not is_too_fast(@span, @filter(), result)) and every shorter: Duration {
+      if 1ms <= shorter < result { is_too_fast(@span, @filter(), shorter) }
+    }
+  }
+
   @fixed_sweep_time
     else @filter().settling_time(@span).clamp(hardware.min_sweep_time, hardware.max_sweep_time)
 }
 
-// On automatic, this is enough to hide the distortion of signals at the reference level. A narrower
-// filter lets less noise through, and so needs more.
+// On automatic, this is the least of 10, 15, 20 dB and so on that hides the distortion of signals
+// at the reference level. A narrower filter lets less noise through, and so needs more.
 pub fn Setup.attenuation(self) -> Attenuation {
   claim if @is_automatic(:attenuation) {
-    at_mixer = @reference_level - hardware.decibels(result)
-    at_mixer * 2 - hardware.second_order_intercept <= @filter().noise
-      and at_mixer * 3 - hardware.third_order_intercept * 2 <= @filter().noise
+    result >= 10
+      and result % 5 == 0
+      and hides_distortion(result, self)
+      and every less in 10..result { less % 5 != 0 or not hides_distortion(less, self) }
   }
 
   if @fixed_attenuation is some(fixed) { return fixed }
   needed = (@reference_level - clean_mixer_level(@filter())).to_int(:ceiling)
   max(needed, min_automatic_attenuation).round_up(5)
+}
+
+// Products of the second and third order, with intercepts of 55 and 15 dBm, are down in the noise.
+spec fn hides_distortion(attenuation: Int, setup: Setup) -> Bool {
+  at_mixer = setup.reference_level.units - 1000 * attenuation
+  noise = setup.filter().noise.units
+  2 * at_mixer - 55_000 <= noise and 3 * at_mixer - 2 * 15_000 <= noise
 }
 
 // The highest level at the mixer whose products are no stronger than the filter's noise.
