@@ -3,7 +3,9 @@
 // Nothing runs in the background. Sweeps under one setup all take the same time, so the clock alone
 // says how many have finished. Times are counted from when the instrument was switched on.
 import ./errors { Problem }
-import ./setup { Change, Setup, has_taken_effect, keeps_what_was_fixed }
+import ./setup {
+  Change, Setup, has_taken_effect, is_refused, keeps_what_was_automatic, keeps_what_was_fixed,
+}
 import ./trace { Sweep }
 
 pub type Instrument {
@@ -62,6 +64,11 @@ pub fn Instrument.progress(self) -> Progress {
 pub fn Instrument.apply(edit self, change: Change) fails Problem {
   claim if succeeds { has_taken_effect(change, old @setup, @setup) }
   claim keeps_what_was_fixed(change, old @setup, @setup)
+  claim keeps_what_was_automatic(change, old @setup, @setup)
+  claim fails == is_refused(change, old @setup)
+
+  // A change that's refused, or that repeats a setting, doesn't cost anyone their trace.
+  claim if fails or @setup == old @setup { self == old self }
 
   var changed = @setup
   changed.apply(change)

@@ -4,6 +4,7 @@ import server/listener { Connection, EndReason }
 import ./commands { Action, Event, Query, Reading, Setting }
 import ./distortion_check
 import ./errors { ErrorQueue, Problem }
+import ./instrument { Instrument }
 import ./marker { Marker }
 import ./peaks { Criteria, Direction }
 import ./scene { Scene }
@@ -29,6 +30,10 @@ pub fn Session.new(scene: Scene) -> Session { Session { scene } }
 pub fn Session.report(edit self, problem: Problem) { @errors.add(problem) }
 
 pub fn Session.perform(edit self, edit connection: Connection, action: Action) {
+  // The settings only change as a script asks.
+  claim before Instrument.apply(_, change) { action == :change(change) }
+  claim before Instrument.reset(_) { action == :event(:reset) }
+
   match action {
     :event(event) => @handle(edit connection, event)
     :change(change) => state.change(instrument => instrument.apply(change))
@@ -62,6 +67,9 @@ fn Session.handle(edit self, edit connection: Connection, event: Event) {
 }
 
 pub fn Session.answer(edit self, edit connection: Connection, query: Query) -> List<u8> {
+  // No query changes the instrument, and that includes the distortion check.
+  claim state.change never called
+
   {
     match query {
       :setting(setting) => @setting_text(setting).into_bytes()

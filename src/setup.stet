@@ -135,9 +135,9 @@ pub proof fn automatic_settings_keep_calibration(setup: Setup) {
 pub fn Setup.apply(edit self, change: Change) fails Problem {
   claim if succeeds { has_taken_effect(change, old self, self) }
   claim keeps_what_was_fixed(change, old self, self)
-
-  // Only an edge of the sweep can be refused, and then nothing changes.
-  claim if fails { change is :start(_) | :stop(_) and self == old self }
+  claim keeps_what_was_automatic(change, old self, self)
+  claim fails == is_refused(change, old self)
+  claim if fails { self == old self }
 
   match change {
     :center(center) => @center = center
@@ -198,6 +198,28 @@ pub spec fn keeps_what_was_fixed(change: Change, was: Setup, now: Setup) -> Bool
     and every setting: Linked {
       was.is_automatic(setting) or names(change, setting) or is_held(setting, was, now)
     }
+}
+
+// A setting only comes off automatic when it's set or held.
+pub spec fn keeps_what_was_automatic(change: Change, was: Setup, now: Setup) -> Bool {
+  every setting: Linked {
+    if was.is_automatic(setting) and not names(change, setting) and change != :hold(setting) {
+      now.is_automatic(setting)
+    }
+  }
+}
+
+// Only an edge can be refused, and only if it would put the span or the center out of range.
+pub spec fn is_refused(change: Change, was: Setup) -> Bool {
+  match change {
+    :start(start) => not is_in_range(start, was.stop())
+    :stop(stop) => not is_in_range(was.start(), stop)
+    else => false
+  }
+}
+
+spec fn is_in_range(start: Int, stop: Int) -> Bool {
+  100 <= stop - start <= 3_000_000_000 and 0 <= (start + stop).floor_div(2) <= 3_000_000_000
 }
 
 spec fn is_held(setting: Linked, was: Setup, now: Setup) -> Bool {

@@ -52,6 +52,12 @@ test "one edge never pushes the other" {
   expect (setup.start(), setup.stop()) == (1901, 2001)
 }
 
+test "an edge can't take the center out of the band" {
+  var setup = setup_with([:center(0), :span(1000)])
+  expect setup.apply(:stop(499)) fails :settings_conflict
+  setup.apply(:stop(500))
+}
+
 test "each filter's noise matches its width" {
   filter = each(Filter.all)
   expect Decibels.from_float(-150.0 + 10.0 * F64(filter.width).log10(), :half_even) == filter.noise
