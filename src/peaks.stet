@@ -21,7 +21,7 @@ fn is_peak(levels: [Decibels], point: Int, criteria: Criteria) -> Bool {
   levels[left] <= foot and levels[point + right] <= foot
 }
 
-spec fn stands_out(levels: [Decibels], point: Int, criteria: Criteria) -> Bool {
+pub spec fn stands_out(levels: [Decibels], point: Int, criteria: Criteria) -> Bool {
   top = levels.get(point) else return false
   foot = top.units - criteria.excursion.units
   top >= criteria.threshold
@@ -54,12 +54,16 @@ pub proof fn peaks_are_apart(levels: [Decibels], criteria: Criteria, peak: Int, 
 // The peaks, from left to right.
 pub fn find(levels: [Decibels], criteria: Criteria) -> List<Int> {
   claim every point: Int { result.has(point) == stands_out(levels, point, criteria) }
+  claim every i in 0..result.size, j in i + 1..result.size { result[i] < result[j] }
 
   var found = List<Int>()
   for point in 0..levels.size {
     invariant every other: Int {
       found.has(other) == (other < point and stands_out(levels, other, criteria))
     }
+
+    invariant every i in 0..found.size { found[i] < point }
+    invariant every i in 0..found.size, j in i + 1..found.size { found[i] < found[j] }
 
     if is_peak(levels, point, criteria) { found.push(point) }
   }
@@ -68,7 +72,19 @@ pub fn find(levels: [Decibels], criteria: Criteria) -> List<Int> {
 }
 
 pub fn highest_first(levels: [Decibels], criteria: Criteria) -> List<Int> {
+  claim every point: Int { result.has(point) == stands_out(levels, point, criteria) }
+  claim every i in 0..result.size, j in i + 1..result.size {
+    outranks(levels, result[i], result[j])
+  }
+
   find(levels, criteria).sorted_by(point => -levels[point])
+}
+
+// The first point is higher than the second, or as high and further left.
+pub spec fn outranks(levels: [Decibels], first: Int, second: Int) -> Bool {
+  a = levels.get(first) else return false
+  b = levels.get(second) else return false
+  a > b or (a == b and first < second)
 }
 
 pub type Direction = next_highest | left | right
@@ -76,40 +92,32 @@ pub type Direction = next_highest | left | right
 // A walk keeps the trace on which it began. Noise reorders the peaks in each new sweep, and drift
 // moves them, so a walk that followed the newest could meet a signal again.
 pub type Walk {
-  levels: List<Decibels>,
+  pub readonly levels: List<Decibels>,
   pub readonly position: Int,
   unvisited: List<Int>,
-  visited: ProofOnly<List<Int>>,
+  pub readonly criteria: ProofOnly<Criteria>,
+  pub readonly visited: ProofOnly<List<Int>>,
 }
   claim @visited.has(@position)
-  claim every point in @unvisited { 0 <= point < @levels.size and not @visited.has(point) }
+  claim every point: Int { @unvisited.has(point) == is_waiting(self, point) }
+  claim every i in 0..@unvisited.size, j in i + 1..@unvisited.size { @unvisited[i] < @unvisited[j] }
 
 pub fn Walk.new(levels: [Decibels], criteria: Criteria, start: Int) -> Walk {
-  claim result.position == start and result.visited == [start] and result.levels == levels
-  claim every point: Int {
-    result.unvisited.has(point) == (point != start and stands_out(levels, point, criteria))
-  }
+  claim is_fresh(result, levels, criteria) and result.position == start
 
-  unvisited = find(levels, criteria).filter(point => point != start)
-  Walk { levels, position: start, unvisited, visited: proof_only([start]) }
+  Walk {
+    levels,
+    position: start,
+    unvisited: find(levels, criteria).filter(point => point != start),
+    criteria: proof_only(criteria),
+    visited: proof_only([start]),
+  }
 }
 
 // Returns false if every peak in that direction has been visited.
 pub fn Walk.step(edit self, direction: Direction) -> Bool {
-  // No peak is visited twice.
-  claim if result {
-    not (old @visited).has(@position) and @visited == old @visited + [@position]
-  } else {
-    self == old self
-  }
-
-  // And none is missed.
-  claim result == (old @unvisited).any(point => lies_toward(direction, old @position, point))
-  claim if result {
-    every point: Int {
-      (old @unvisited).has(point) == (@unvisited.has(point) or point == @position)
-    }
-  }
+  claim result == has_peak_ahead(old self, direction)
+  claim if result { is_step(old self, direction, self) } else { self == old self }
 
   ahead = @unvisited.filter(point => lies_toward(direction, @position, point))
   next: Int? = match direction {
@@ -131,4 +139,43 @@ fn lies_toward(direction: Direction, from: Int, point: Int) -> Bool {
     :left => point < from
     :right => point > from
   }
+}
+
+// The rules for a walk. They call none of its code, so that one slip can't change both.
+
+// The walk is over these levels, and has been nowhere but where it is.
+pub spec fn is_fresh(walk: Walk, levels: [Decibels], criteria: Criteria) -> Bool {
+  walk.levels == levels and walk.criteria == criteria and walk.visited == [walk.position]
+}
+
+spec fn is_waiting(walk: Walk, point: Int) -> Bool {
+  stands_out(walk.levels, point, walk.criteria) and not walk.visited.has(point)
+}
+
+spec fn is_ahead(walk: Walk, direction: Direction, point: Int) -> Bool {
+  is_waiting(walk, point)
+    and not (direction is :left and point >= walk.position)
+    and not (direction is :right and point <= walk.position)
+}
+
+pub spec fn has_peak_ahead(walk: Walk, direction: Direction) -> Bool {
+  any point: Int { is_ahead(walk, direction, point) }
+}
+
+// The walk has moved to a peak that it hadn't visited, and has passed over none that was higher,
+// for :next_highest, or else nearer.
+pub spec fn is_step(was: Walk, direction: Direction, now: Walk) -> Bool {
+  now.levels == was.levels
+    and now.criteria == was.criteria
+    and now.visited == was.visited + [now.position]
+    and is_ahead(was, direction, now.position)
+    and every other: Int {
+      if other != now.position and is_ahead(was, direction, other) {
+        if direction is :next_highest {
+          outranks(was.levels, now.position, other)
+        } else {
+          (now.position - was.position).abs() < (other - was.position).abs()
+        }
+      }
+    }
 }
