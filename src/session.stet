@@ -34,6 +34,10 @@ pub fn Session.perform(edit self, edit connection: Connection, action: Action) {
   claim before Instrument.apply(_, change) { action == :change(change) }
   claim before Instrument.reset(_) { action == :event(:reset) }
 
+  // A search goes on until the script moves the marker itself, and it only steps as it's told to.
+  claim is_marker_command(action) or @marker == old @marker
+  claim before Marker.step(_, direction) { direction_of(action) == direction }
+
   match action {
     :event(event) => @handle(edit connection, event)
     :change(change) => state.change(instrument => instrument.apply(change))
@@ -43,6 +47,19 @@ pub fn Session.perform(edit self, edit connection: Connection, action: Action) {
     :marker(frequency) => @marker = Marker.at(frequency)
     :excursion(excursion) => @criteria.excursion = excursion
     :threshold(threshold) => @criteria.threshold = threshold
+  }
+}
+
+spec fn is_marker_command(action: Action) -> Bool {
+  action is :marker(_) | :event(:highest_point | :reset) or direction_of(action) is not none
+}
+
+spec fn direction_of(action: Action) -> Direction? {
+  match action {
+    :event(:next_peak) => :next_highest
+    :event(:left_peak) => :left
+    :event(:right_peak) => :right
+    else => none
   }
 }
 
@@ -67,8 +84,9 @@ fn Session.handle(edit self, edit connection: Connection, event: Event) {
 }
 
 pub fn Session.answer(edit self, edit connection: Connection, query: Query) -> List<u8> {
-  // No query changes the instrument, and that includes the distortion check.
+  // No query changes the instrument or the marker, and that includes the distortion check.
   claim state.change never called
+  claim @marker == old @marker
 
   {
     match query {
@@ -136,6 +154,8 @@ fn Session.fetch(edit self, edit connection: Connection) -> List<u8> {
 }
 
 fn Session.step_marker(edit self, edit connection: Connection, direction: Direction) {
+  claim if (old @marker).is_searching() { marker.has_stepped(old @marker, direction, @marker) }
+
   if not @marker.is_searching() {
     newest = @newest_trace(edit connection)
     @marker.begin_search(newest, @criteria)

@@ -30,13 +30,29 @@ pub proof fn frequencies_rise(sweep: Sweep, lower: Int, higher: Int) {
 }
 
 pub fn Sweep.point_nearest(self, frequency: Hertz) -> Int? {
+  claim (result is not none) == (@frequency_of(0) <= frequency <= @frequency_of(@setup.points - 1))
+  claim if result is some(point) {
+    0 <= point < @setup.points and covers(@setup, point, frequency)
+  }
+
+  claim every point in 0..@setup.points {
+    if frequency == @frequency_of(point) { result == point }
+  }
+
   last = @setup.points - 1
   if not (@frequency_of(0) <= frequency <= @frequency_of(last)) { return none }
   (frequency - @frequency_of(0)).units.mul_div(last, @setup.span * 1000, :half_up)
 }
 
+// The frequency is no more than half a step from the point.
+spec fn covers(setup: Setup, point: Int, frequency: Hertz) -> Bool {
+  span = 1000 * setup.span
+  from_start = frequency.units - 1000 * setup.start()
+  2 * (from_start * (setup.points - 1) - point * span).abs() <= span
+}
+
 // There's a level for each of the sweep's points, from the start frequency to the stop frequency.
-pub data Trace { sweep: Sweep, levels: List<Decibels> }
+pub data Trace { sweep: Sweep, levels: List<Decibels> } where levels.size == sweep.setup.points
 
 // The attenuation is made up for after the mixer, which raises the mixer's noise by as much.
 pub fn noise_floor(setup: Setup) -> Decibels {
