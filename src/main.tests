@@ -417,6 +417,67 @@ test "the list of peaks obeys the threshold and the excursion" with scenarios {
   })
 }
 
+// Whether the trace falls by the excursion on one side of a point, before anything outranks it.
+fn falls_away(levels: [F64], point: Int, way: Int, excursion: F64) -> Bool {
+  var at = point + way
+  while levels.get(at) is some(level) {
+    if level > levels[point] or (way < 0 and level == levels[point]) { return false }
+    if levels[point] - level > excursion - 0.0005 { return true }  // Levels have three places.
+    at += way
+  }
+
+  false
+}
+
+type Point = Int where 0 <= it <= 100
+type Move = next | left | right | retune
+type Moves = List<Move> where it.size <= 20
+type Fall = Int where 1 <= it <= 6  // Below 5 dB, the noise has peaks too.
+
+fn hertz_at(point: Int) -> Text { "{95_000_000 + 100_000 * point}" }
+
+test "any search goes where a script works out from the trace" (
+  start: Point?,
+  excursion: Fall,
+  moves: Moves,
+) with scenarios {
+  with_server(() => {
+    levels = numbers(ask("a", "{overdriven};SWE:POIN 101;INIT:CONT OFF;TRAC?"))
+    _ = ask("a", "CALC:MARK:PEAK:EXC {excursion}")
+    _ = ask(
+      "a",
+      if start is some(point) { "CALC:MARK:X {hertz_at(point)}" } else { "CALC:MARK:MAX" },
+    )
+    var position = start else 50, is_searching = start is none
+    var unseen = List
+      .filled_by(101, point => point)
+      .filter(
+        point => point != position
+          and [-1, 1].all(way => falls_away(levels, point, way, F64(excursion)))
+      )
+    expect ask("a", "CALC:MARK:X?") == hertz_at(position)
+    for move in moves {
+      expected: Int? = match move {
+        :next => unseen.min_by(point => (-levels[point], point))
+        :left => unseen.last_where(point => point < position)
+        :right => unseen.first_where(point => point > position)
+        :retune => {
+          if is_searching {
+            _ = ask("a", "FREQ:SPAN 1 MHz;CALC:MARK:PEAK:EXC 50;INIT;CALC:PEAK?")
+          }
+
+          continue
+        }
+      }
+
+      expect step("a", move.name) == (expected.map(hertz_at) else not_a_number)
+      is_searching = true
+      position = expected else position
+      unseen.retain(point => point != position)
+    }
+  })
+}
+
 // ## The distortion check
 
 test "the check says which peaks are the instrument's own" with scenarios {
