@@ -1,6 +1,7 @@
 import ./helpers { setup_with, steady, sweep_of }
-import ./scene { Drift, Pulse, Signal, Tone }
+import ./scene { Drift, Pulse, Signal }
 import ./setup { Change }
+import ./slow_model { input_at, level_of, most_power_seen, noise_range, swept_filter }
 
 fn highest(levels: [Decibels]) -> Decibels { levels.max() else panic("a trace has points") }
 
@@ -34,6 +35,40 @@ test "a sweep that's too fast shows a signal lower and wider" {
   levels = sweep_of([steady(100_000_000, -20)], [:filter(:khz_1), :sweep_time(25ms)]).levels
   expect -32.5 < levels[500] < -32.3
   expect levels[508] > levels[500] - 3
+}
+
+// The points are one filter width apart, so the signal's neighbors reach to the filter's edges.
+test "an unmarked sweep reads true, and a marked one reads lower and wider the faster it is" {
+  filter = each(hardware.Filter.all)
+  just_enough = (500_000_000).ceil_div(filter.width) * 1us
+  var slower_top: Decibels = -20, slower_fall: Decibels = 3.01
+  for percent in [800, 101, 100, 99, 90, 50, 10, 1] {
+    time = just_enough * percent / 100
+    if percent < 100 and time < 1ms { return }  // No sweep is that fast.
+    shown = sweep_of(
+      [steady(1_500_000_000, -20)],
+      [
+        :center(1_500_000_000),
+        :span(200 * filter.width),
+        :points(201),
+        :filter(filter),
+        :sweep_time(max(time, 1ms)),
+        :attenuation(0),
+      ],
+    )
+    top = shown.levels[100]
+    fall = top - shown.levels[101]
+    expect shown.levels[99] == shown.levels[101]
+    expect shown.sweep.setup.is_uncalibrated() == (percent < 100)
+    if percent < 100 {
+      expect top < slower_top and fall < slower_fall
+    } else {
+      expect top == -20 and fall == 3.01
+    }
+
+    slower_top = top
+    slower_fall = fall
+  }
 }
 
 test "signals between two points are neither lost nor added together" {
@@ -78,37 +113,6 @@ test "a point's frequency leads back to it" (setup: Setup, seed: u16) {
 
 // ## Crowded scenes
 
-// A slow model of the detector, which tries the whole of a point's slice in small steps.
-fn most_power_seen(tones: [Tone], setup: Setup, point: Int) -> F64 {
-  Response { width, gain } = response_of(setup)
-  spacing = F64(setup.span) / F64(setup.points - 1)
-  end = F64(setup.start()) + spacing * (F64(point) + 0.5)
-  var tuning = end - spacing, most = 0.0
-  loop {
-    var total = 0.0, nearest_edge = F64.infinity()
-    for tone in tones {
-      (low, high) = (F64(tone.low), F64(tone.high))
-      widths_away = (tuning - tuning.clamp(low, high)) / width
-      total += tone.milliwatts * gain * F64(0.5).pow(4.0 * widths_away * widths_away)
-      nearest_edge = min(nearest_edge, min((tuning - low).abs(), (tuning - high).abs()))
-    }
-
-    most = max(most, total)
-    if tuning == end { return most }
-
-    // A step misses at most 0.002 dB. The total is flat where no tone ends within five widths.
-    tuning = min(tuning + max(width / 40.0, nearest_edge - 5.0 * width), end)
-  }
-}
-
-fn input_at(signals: [Signal], sweep: Sweep, point: Int) -> List<Tone> {
-  time = sweep.setup.sweep_time()
-  Scene { signals }.tones_during(
-    sweep.started + time * point / sweep.setup.points,
-    sweep.started + time * (point + 1) / sweep.setup.points,
-  )
-}
-
 // A crowd's signals are within a few filter widths of each other, and of similar strength.
 type Tenths = Int where -30 <= it <= 30  // of the filter's width
 type Weaker = Int where 0 <= it <= 12    // dB
@@ -142,7 +146,7 @@ data Crowd { members: Members, view: View, is_overdriven: Bool, is_between_point
 fn Crowd.signals(self) -> List<Signal> {
   setup = @view.sweep().setup
   middle = setup.center + if @is_between_points { @view.spacing / 2 } else { 0 }
-  tenth = (response_of(setup).width / 10.0).to_int() else panic("a width is finite")
+  tenth = (swept_filter(setup).0 / 10.0).to_int() else panic("a width is finite")
   strongest: Decibels = if @is_overdriven { 10 } else { -30 }
   @members.map(member => {
     signal = steady(middle + member.offset * tenth, strongest - hardware.decibels(member.weaker))
@@ -157,13 +161,40 @@ fn Crowd.signals(self) -> List<Signal> {
   })
 }
 
+fn expect_as_modeled(signals: [Signal], shown: Trace, point: Int) {
+  setup = shown.sweep.setup
+  tones = mixer.distort(input_at(signals, shown.sweep, point), setup.attenuation())
+  most = most_power_seen(tones, setup, point)
+  (least_noise, most_noise) = noise_range(setup)
+  expect shown.levels[point] >= level_of(most + least_noise) - 0.05
+  expect shown.levels[point] <= level_of(most + most_noise) + 0.05
+}
+
 test "each point shows the most power that the filter passes in its slice" (crowd: Crowd) {
   (signals, sweep) = (crowd.signals(), crowd.view.sweep())
-  floor = noise_floor(sweep.setup)
-  for point, level in record(Scene { signals }, sweep).levels {
-    most = most_power_seen(mixer.distort(input_at(signals, sweep, point), 0), sweep.setup, point)
-    expect level >= to_dbm(most + milliwatts(floor - 2.5)) - 0.05
-    expect level <= to_dbm(most + milliwatts(floor + 2.5)) + 0.05
+  shown = record(Scene { signals }, sweep)
+  for point in 0..shown.levels.size { expect_as_modeled(signals, shown, point) }
+}
+
+type FewSignals = List<Signal> where it.size <= 3
+
+test "any signals read as the model says, under any settings" (
+  drawn: FewSignals,
+  setup: Setup,
+  started: u32,
+) {
+  // Each signal is folded into the span, or as near as the band allows.
+  signals = drawn.map(signal => Signal {
+    ..signal,
+    hertz: (setup.start() + signal.hertz % (setup.span + 1)).clamp(0, hardware.max_frequency),
+  })
+
+  shown = record(Scene { signals }, Sweep { setup, started: Int(started) * 1ms })
+  for signal in signals {
+    nearest = (signal.hertz - setup.start()) * (setup.points - 1) / setup.span
+    for point in max(nearest - 2, 0)..min(nearest + 3, setup.points) {
+      expect_as_modeled(signals, shown, point)
+    }
   }
 }
 
@@ -184,5 +215,5 @@ test "a lone signal reads exactly, wherever it lies in its slice" (view: View, p
   sweep = view.sweep()
   signal = steady(sweep.setup.center + view.spacing * Int(place) / 65_536, 0)
   level = highest(record(Scene { signals: [signal] }, sweep).levels)
-  expect level == to_dbm(response_of(sweep.setup).gain)
+  expect level == level_of(swept_filter(sweep.setup).1)
 }
