@@ -1,6 +1,8 @@
 # Notes
 
 ## Open questions
+- **May a peak that's mostly distortion be `REAL`, if a weaker real signal lies under it?** I took rule 5 to say no. The old limits allowed it from 6 to 8 dB above the raised noise, which can make up for what a product loses. A peak that drops at all there is now `UNSURE`. A real signal by itself rises there, so it's still `REAL`.
+- **What is a point at which a product and a separate real signal are about as high?** It's `REAL` if the real one is within about 1 dB of the peak, since the point then does hold a real signal of that level. A narrower span separates them.
 - **Is a signal still "lone" where its own harmonics overlap it, or each other, in the filter?** A lone signal should read exactly as it always has, but the mixer's products count toward a point's total. That takes a signal within a few filter widths of 0 Hz, or one that drifts far during one point. There the total wins, as rule 6 asks.
 
 ## Rules that must always hold
@@ -8,7 +10,7 @@
 2. A sweep is marked uncalibrated exactly when it's too fast for its filter, and the automatic settings never cause that if they could avoid it.
 3. A trace that I fetch comes from one complete sweep under one set of settings, whatever other scripts do meanwhile.
 4. Stepping through peaks never takes me to the same one twice, and misses none.
-5. The distortion check never calls a real signal distortion, or distortion a real signal, and it leaves my settings alone. It never calls a peak distortion when most of its power is real.
+5. The distortion check never calls a real signal distortion, or distortion a real signal, and it leaves my settings alone. It never calls a peak distortion when most of its power is real, nor real unless real signals alone would give most of it.
 6. A point shows the most power that the filter saw in its slice, however wide the slice is.
 7. Noise apart, and with the same settings, adding a signal never lowers a point by more than 0.05 dB.
 
@@ -29,6 +31,6 @@
 - The noise is -150 dBm/Hz plus the attenuation, give or take 2.5 dB. The mixer makes second- and third-order products of each signal and each pair, with intercepts of 55 and 15 dBm. It doesn't compress.
 - The distortion check may run while the attenuation is fixed, since it takes two sweeps of its own, which nobody can fetch, and never writes the setting.
 - The distortion check takes two sweep times, under the settings with which it began, and `ABOR` doesn't stop it. Both sweeps see the same stretch of the signals. Above 60 dB of attenuation it's refused with -221.
-- A peak is `DISTORTION` if it drops by 6 dB or more, though a real signal that's at least 6 dB weaker may lie under it. It's `REAL` if it drops by at most 1 dB and stays 6 dB above the raised noise. Otherwise it's `UNSURE`, and a narrower filter may settle it.
+- A peak is `DISTORTION` if it drops by 6 dB or more, though a real signal that's at least 6 dB weaker may lie under it. It's `REAL` if it drops by at most 1 dB and stays 8 dB above the raised noise, or doesn't drop at all and stays 6 dB above it. Otherwise it's `UNSURE`, and a narrower filter may settle it.
 - A command that can't be read (-1xx) gets no reply, and drops the rest of its line. After other errors the line goes on. The queue holds 32 errors.
 - A connection is closed after a line of over 4096 bytes, or an hour of silence, or sooner if it's idle and the server is full. One that has closed its sending side waits at most a minute more for sweeps.

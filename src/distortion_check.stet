@@ -10,6 +10,7 @@ const added_attenuation = 10
 const max_real_drop: Decibels = 1
 const min_false_drop: Decibels = 6
 const min_height_above_noise: Decibels = 6
+const min_height_for_a_drop: Decibels = 8
 
 pub table Verdict | keyword: Str {
   real            | "REAL"
@@ -48,9 +49,11 @@ pub fn compare(first: Trace, second: Trace, criteria: Criteria) -> List<Finding>
 }
 
 // The noise rises with the attenuation, and can fill in for a false signal that has gone. So a
-// level that holds means nothing unless it's clear of the noise.
+// level that holds means nothing unless it's clear of the noise. Just above it, the noise can still
+// make up for half of a peak, but it makes a real signal rise, so there no drop is allowed.
 fn judge(drop: Decibels, height_above_noise: Decibels) -> Verdict {
   if drop >= min_false_drop { return :distortion }
-  if drop <= max_real_drop and height_above_noise >= min_height_above_noise { return :real }
+  allowed: Decibels = if height_above_noise >= min_height_for_a_drop { max_real_drop } else { 0 }
+  if drop <= allowed and height_above_noise >= min_height_above_noise { return :real }
   :unsure
 }

@@ -1,6 +1,8 @@
+import ./crowds { Member, Members, View }
 import ./helpers { steady, sweep_of }
 import ./scene { Drift, Pulse, Scene, Signal, milliwatts }
 import ./setup { Change }
+import ./slow_model { input_at, level_of, most_power_seen, noise_range, power_of }
 
 // Each peak's point and verdict, from left to right.
 fn verdicts(signals: [Signal], changes: [Change]) -> List<(Int, Verdict)> {
@@ -93,4 +95,113 @@ test "a peak that's mostly real is never distortion, however it's shared" (stack
   ])
   found = findings(signals, first).first_where(found => found.point == 27) else panic("no peak")
   if real_power > milliwatts(first.levels[27]) / 2.0 { expect found.verdict != :distortion }
+}
+
+// ## Real signals and products that share a point
+
+// Judges each peak by how much of its power the real signals would give alone.
+fn expect_fair_verdicts(signals: [Signal], sweep: Sweep) {
+  first = trace.record(Scene { signals }, sweep)
+  raised_noise = 10.0 * noise_range(sweep.setup).1
+  for found in findings(signals, first, Criteria { excursion: 1 }) {
+    peak = power_of(first.levels[found.point])
+    share = most_power_seen(input_at(signals, sweep, found.point), sweep.setup, found.point) / peak
+    match found.verdict {
+      :real => expect share > 0.5
+      :distortion => expect share < 0.255  // That's 6 dB down, give or take 0.05.
+
+      // A check that was never sure would be no use.
+      :unsure => expect peak < 10.0 * raised_noise or 0.02 < share < 0.85
+    }
+  }
+}
+
+type Order = second | third
+type Height = Int where 0 <= it <= 36  // dB above the first sweep's noise
+type Slight = Int where 0 <= it <= 15
+
+// A crowd of real signals, and a strong one elsewhere whose product falls among them.
+data Contest {
+  view: View,
+  attenuation: Slight,
+  started: u16,
+  crowd: Members,
+  crowd_height: Height,
+  source: Member,
+  order: Order,
+  product_height: Height,
+}
+
+fn Contest.sweep(self) -> Sweep {
+  var setup = @view.sweep().setup
+  setup.apply(:attenuation(@attenuation))
+  Sweep { setup, started: Int(@started) * 100us }
+}
+
+fn Contest.signals(self) -> List<Signal> {
+  setup = @sweep().setup
+  noise = trace.noise_floor(setup)
+  product = noise + hardware.decibels(@product_height)
+  loss = hardware.decibels(@attenuation)
+  source = Member { ..@source, weaker: 0 }
+  sources: List<Signal> = match @order {
+    :second => [
+      source.signal(@view, setup.center / 2, min((product + loss + 61).div(2, :floor), 10)),
+    ]
+    :third => {
+      level = min((product + loss * 2 + 30).div(3, :floor), 10)
+      [
+        steady(setup.center + 210_000_000, level),
+        source.signal(@view, setup.center + 420_000_000, level),
+      ]
+    }
+  }
+
+  strongest = noise + hardware.decibels(@crowd_height)
+  sources + @crowd.map(member => member.signal(@view, setup.center, strongest))
+}
+
+test "no verdict is wrong, whatever shares a point and however it's swept" (contest: Contest) {
+  expect_fair_verdicts(contest.signals(), contest.sweep())
+}
+
+// The noise decides these, so each is tried in many sweeps.
+test "a peak that's mostly distortion isn't real, though noise makes up for what it lost" {
+  crowd_height = each(12, 13, 14, 15, 16)
+  product_height = crowd_height + each(0, 1, 2)
+  lone = Member { offset: 0, weaker: 0, behavior: :steady }
+  order = each(Order.all)
+  for started in 0..20 {
+    contest = Contest {
+      view: :wide,
+      attenuation: 0,
+      started: u16(started),
+      crowd: [lone],
+      crowd_height,
+      source: lone,
+      order,
+      product_height,
+    }
+
+    expect_fair_verdicts(contest.signals(), contest.sweep())
+  }
+}
+
+// Every mix, in steps of 0.1 dB, under the noise that's most misleading. The raised noise's floor
+// is at 0 dBm, and a product falls by 10 or 20 dB.
+test "no noise can make a verdict wrong" {
+  (first_noise, second_noise) = (power_of(each(-12.5, -7.5)), power_of(each(-2.5, 2.5)))
+  left = each(0.1, 0.01)
+  for real_tenths in -100..200 {
+    real = power_of(Decibels.units(100 * real_tenths))
+    for product_tenths in -100..200 {
+      product = power_of(Decibels.units(100 * product_tenths))
+      peak = real + product + first_noise
+      second = level_of(real + product * left + second_noise)
+      verdict = judge(level_of(peak) - second, second)
+      if verdict is :real { expect real > peak / 2.0 }
+      if verdict is :distortion { expect real < peak / 3.98 }
+      if real_tenths >= 60 and product_tenths <= real_tenths - 120 { expect verdict == :real }
+    }
+  }
 }

@@ -1,3 +1,4 @@
+import ./crowds { Crowd, View }
 import ./helpers { setup_with, steady, sweep_of }
 import ./scene { Drift, Pulse, Signal }
 import ./setup { Change }
@@ -112,54 +113,6 @@ test "a point's frequency leads back to it" (setup: Setup, seed: u16) {
 }
 
 // ## Crowded scenes
-
-// A crowd's signals are within a few filter widths of each other, and of similar strength.
-type Tenths = Int where -30 <= it <= 30  // of the filter's width
-type Weaker = Int where 0 <= it <= 12    // dB
-type Behavior = steady | pulsed | drifting(Tenths)
-data Member { offset: Tenths, weaker: Weaker, behavior: Behavior }
-type Members = List<Member> where it.size <= 6
-
-// A point's slice is from a hundredth of the filter's width to 3000 times it.
-table View     | filter: hardware.Filter | spacing: Int | time: Duration {
-  zoomed_in    | :khz_100                | 1000         | 10ms
-  narrow       | :khz_100                | 30_000       | 10ms
-  matched      | :khz_100                | 100_000      | 10ms
-  wide         | :khz_100                | 700_000      | 100ms
-  widest       | :khz_10                 | 30_000_000   | 100s
-  uncalibrated | :khz_10                 | 100_000      | 10ms
-}
-
-fn View.sweep(self) -> Sweep {
-  setup = setup_with([
-    :span(@spacing * 100),
-    :points(101),
-    :filter(@filter),
-    :sweep_time(@time),
-    :attenuation(0),
-  ])
-  Sweep { setup, started: 0s }
-}
-
-data Crowd { members: Members, view: View, is_overdriven: Bool, is_between_points: Bool }
-
-fn Crowd.signals(self) -> List<Signal> {
-  setup = @view.sweep().setup
-  middle = setup.center + if @is_between_points { @view.spacing / 2 } else { 0 }
-  tenth = (swept_filter(setup).0 / 10.0).to_int() else panic("a width is finite")
-  strongest: Decibels = if @is_overdriven { 10 } else { -30 }
-  @members.map(member => {
-    signal = steady(middle + member.offset * tenth, strongest - hardware.decibels(member.weaker))
-    match member.behavior {
-      :steady => signal
-      :pulsed => Signal { ..signal, pulse: Pulse { on: @view.time / 500, off: @view.time / 60 } }
-      :drifting(to) => Signal {
-        ..signal,
-        drift: Drift { to_hertz: middle + to * tenth, time: @view.time / 30 },
-      }
-    }
-  })
-}
 
 fn expect_as_modeled(signals: [Signal], shown: Trace, point: Int) {
   setup = shown.sweep.setup
