@@ -41,11 +41,29 @@ pub fn second_sweep(first: Sweep) -> Sweep fails Problem {
 
 // Judges each peak of the first trace, highest first.
 pub fn compare(first: Trace, second: Trace, criteria: Criteria) -> List<Finding> {
+  proved require second_sweep(first.sweep) returns raised and second.sweep == raised
+
+  claim result.map(found => found.point) == peaks.highest_first(first.levels, criteria)
+  claim every found in result { follows_from(found, first, second) }
+
   floor = trace.noise_floor(second.sweep.setup)
   peaks.highest_first(first.levels, criteria).map(point => {
     drop = first.levels[point] - second.levels[point]
     Finding { point, drop, verdict: judge(drop, second.levels[point] - floor) }
   })
+}
+
+// The drop is what the two traces show, and the verdict is what NOTES.md gives for it.
+spec fn follows_from(found: Finding, first: Trace, second: Trace) -> Bool {
+  was = first.levels.get(found.point) else return false
+  now = second.levels.get(found.point) else return false
+  raised = second.sweep.setup
+  drop = was.units - now.units
+  height = now.units - raised.filter().noise.units - 1000 * raised.attenuation()
+  found.drop.units == drop
+    and (found.verdict is :distortion) == (drop >= 6000)
+    and (found.verdict is :real)
+      == ((drop <= 1000 and height >= 8000) or (drop <= 0 and height >= 6000))
 }
 
 // The noise rises with the attenuation, and can fill in for a false signal that has gone. So a

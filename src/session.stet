@@ -191,5 +191,7 @@ fn Session.newest_trace(edit self, edit connection: Connection) -> Trace {
 
 // Other connections keep running while a large trace is worked out.
 fn Session.record(self, sweep: Sweep) -> Trace {
+  claim if succeeds { result.sweep == sweep }
+
   cores.compute(() => trace.record(@scene, sweep)) else fail EndReason.aborted
 }
