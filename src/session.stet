@@ -148,6 +148,16 @@ fn Session.finish_single_sweep(edit self, edit connection: Connection) {
 }
 
 fn Session.fetch(edit self, edit connection: Connection) -> List<u8> {
+  // However the settings change meanwhile, the reply is all from one sweep that the instrument had
+  // completed, and that's the sweep which the preamble will describe.
+  claim if succeeds {
+    @fetched is some(sweep)
+      and Instrument.progress returned :complete(sweep)
+      and result == transfer.encode(trace.record(@scene, sweep).levels, @encoding, @byte_order)
+  } else {
+    @fetched == old @fetched
+  }
+
   newest = @newest_trace(edit connection)
   @fetched = newest.sweep
   transfer.encode(newest.levels, @encoding, @byte_order)
@@ -186,12 +196,19 @@ fn Session.check_distortion(edit self, edit connection: Connection) -> Text {
 }
 
 fn Session.newest_trace(edit self, edit connection: Connection) -> Trace {
+  claim if succeeds {
+    Instrument.progress returned :complete(result.sweep)
+      and result == trace.record(@scene, result.sweep)
+  }
+
   @record(@waiter.wait_for_sweep(edit connection) else fail Problem.no_trace)
 }
 
 // Other connections keep running while a large trace is worked out.
 fn Session.record(self, sweep: Sweep) -> Trace {
-  claim if succeeds { result.sweep == sweep }
+  claim if succeeds {
+    result.sweep == sweep and result == trace.record(@scene, sweep)
+  }
 
   cores.compute(() => trace.record(@scene, sweep)) else fail EndReason.aborted
 }

@@ -1,5 +1,6 @@
 // Holds a connection's commands back until a sweep has had its time.
 import server/listener { Connection, EndReason }
+import ./instrument { Instrument }
 import ./state
 import ./trace { Sweep }
 
@@ -13,6 +14,8 @@ pub fn Waiter.new() -> Waiter { Waiter {} }
 // Returns the newest complete sweep, and waits if the first is still under way. Returns none if the
 // instrument has none, and isn't making one.
 pub fn Waiter.wait_for_sweep(edit self, edit connection: Connection) -> Sweep? {
+  claim if succeeds and result is some(sweep) { Instrument.progress returned :complete(sweep) }
+
   loop {
     instrument = state.current()
     progress = instrument.progress()
