@@ -1,6 +1,7 @@
 // These tests run the real main on a simulated network and clock, so a wait takes no time and a
 // race can be repeated.
 import tasks
+import server/fakes
 import server/scenarios { checkpoint, close, send_sigterm, wait, write_bytes }
 import ./hardware
 import ./setup
@@ -57,6 +58,13 @@ test "a browser's request, or a line that's too long, closes the connection" wit
   with_server(() => {
     reply = write_bytes("a", "POST /{"x".repeat(each(1, 5000))} HTTP/1.1\r\n\r\n*IDN?\n", 1s)
     expect reply.bytes().is_empty() and reply.is_closed()
+  })
+}
+
+test "a line may have 4096 bytes, and no more" with scenarios {
+  with_server(() => {
+    expect ask("a", "*IDN?".pad_end(4096)) == identity
+    expect write_bytes("a", "{"*IDN?".pad_end(4097)}\n", 1s).is_closed()
   })
 }
 
@@ -522,6 +530,59 @@ test "the check is refused if the attenuator can't go 10 dB higher" with scenari
   with_server(() => {
     expect ask("a", "POW:ATT 61;MEAS:DIST?") == not_a_number
     expect next_error("a") == -221
+  })
+}
+
+// ## Clients that go quiet
+
+// Sends the text and closes the sending side, as netcat does. Returns all that comes back, and how
+// long the server took to close the connection.
+fn send_and_listen(text: Str) -> (Text, Duration) {
+  began = Clock.monotonic()
+  (reply, ended) = fakes.send_request(scenarios.port, text, true, 0)
+  (reply, ended - began)
+}
+
+test "a client that has closed its sending side gets what's ready within a minute" with scenarios {
+  with_server(() => {
+    line =
+      each("SWE:TIME 59.9;INIT:CONT OFF;*WAI", "SWE:TIME 29.9;MEAS:DIST?", "SWE:TIME 59.9;TRAC?")
+    (reply, _) = send_and_listen("{around_tone};{line}\n*IDN?\n")
+    expect reply.ends_with("{identity}\n")
+  })
+}
+
+test "it waits for no more than a minute, however many sweeps it asks for" with scenarios {
+  with_server(() => {
+    line = each(
+      "SWE:TIME 60.2;TRAC?",
+      "SWE:TIME 4000;INIT:CONT OFF;*OPC?",
+      "SWE:TIME 30.1;MEAS:DIST?",
+      "SWE:TIME 40.5;INIT:CONT OFF;*WAI\n*RST;SWE:TIME 40;INIT:CONT OFF;*WAI",
+    )
+    (reply, took) = send_and_listen("*IDN?\n{line}\n*IDN?\n")
+    expect reply == "{identity}\n"
+    expect 60s <= took < 60_100ms
+  })
+}
+
+test "a client that's still connected waits as long as the sweep takes" with scenarios {
+  with_server(() => {
+    expect ask("a", "SWE:TIME 4000;INIT:CONT OFF;*OPC?") == ""
+    wait(3990s)
+    expect ask("a", "") == ""
+    wait(10s)
+    expect ask("a", "") == "1"
+  })
+}
+
+test "a connection is closed after an hour of silence" with scenarios {
+  with_server(() => {
+    expect ask("a", "*IDN?") == identity
+    wait(59m)
+    expect not write_bytes("a", "", 1s).is_closed()
+    wait(1m)
+    expect write_bytes("a", "", 1s).is_closed()
   })
 }
 

@@ -48,11 +48,11 @@ fn Waiter.pause(
 ) {
   connection.flush()
   if listener.is_draining() { fail EndReason.draining }
-  if @closed_at is some(closed) and Clock.monotonic() - closed > patience_after_close {
-    fail EndReason.closed
-  }
+  patience =
+    @closed_at.map(closed => closed + patience_after_close - Clock.monotonic()) else forever
+  if patience <= 0s { fail EndReason.closed }
 
-  if connection.wait_for(state.changed, min(time, 1s), is_over) is :peer_closed {
+  if connection.wait_for(state.changed, min(min(time, patience), 1s), is_over) is :peer_closed {
     @closed_at = Clock.monotonic()
   }
 }
