@@ -38,3 +38,30 @@ test "the difference of tones that drift past each other reaches down to zero" {
   expect sum_and_difference(wide, narrow, 1.0).map(tone => (tone.low, tone.high))
     == [(190, 221), (0, 20)]
 }
+
+type Hertz = Int where 0 <= it <= 12
+
+fn tone_between(one: Int, other: Int) -> Tone {
+  Tone { low: min(one, other), high: max(one, other), milliwatts: 1.0 }
+}
+
+test "the products of drifting tones cover just what steady ones make on the way" (
+  a_ends: (Hertz, Hertz),
+  b_ends: (Hertz, Hertz),
+) {
+  (a, b) = (tone_between(a_ends.0, a_ends.1), tone_between(b_ends.0, b_ends.1))
+  var on_the_way = List<List<Tone>>()
+  for x in a.low..=a.high {
+    for y in b.low..=b.high {
+      on_the_way.push(distort([tone_between(x, x), tone_between(y, y)], 0))
+    }
+  }
+
+  for i, product in distort([a, b], 0) {
+    frequencies = on_the_way.map(products => products[i].low)
+    expect frequencies.max() == product.high
+
+    // In whole hertz, 2x - y can step over 0.
+    expect frequencies.min() == product.low or (product.low == 0 and frequencies.min() == 1)
+  }
+}

@@ -85,6 +85,13 @@ test "a drifting signal shows where the sweep meets it" {
   expect levels.find(highest(levels)) == point
 }
 
+test "a signal that drifts within one point's time shows at every frequency that it covers" {
+  drift = Drift { to_hertz: 100_020_000, time: 100us }  // A point takes 10 ms.
+  drifting = Signal { hertz: 100_000_000, dbm: -20, drift }
+  levels = sweep_of([drifting], [:filter(:khz_1), :sweep_time(10_010ms)]).levels
+  for point, level in levels { expect (level == -20) == (500 <= point <= 520) }
+}
+
 test "a pulsed signal shows only at the points during which it's on" {
   pulsed = Signal { hertz: 100_000_000, dbm: -20, pulse: Pulse { on: 5ms, off: 95ms } }
   levels = sweep_of([pulsed], [:filter(:mhz_3), :sweep_time(1001ms)], 500us).levels
