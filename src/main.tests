@@ -107,6 +107,20 @@ test "a sweep that's too fast for a fixed filter is marked" with scenarios {
   })
 }
 
+test "*RST resets the sender's own state apart from its errors, and nobody else's" with scenarios {
+  with_server(() => {
+    ask_own = "FORM?;FORM:BORD?;:CALC:MARK:PEAK:EXC?;THR?;:CALC:MARK:X?"
+    for name in ["a", "b"] {
+      _ = ask(name, "FORM REAL;FORM:BORD SWAP;CALC:MARK:PEAK:EXC 3;THR -50;CALC:MARK:X 1 MHz")
+    }
+
+    expect ask("a", "BAND 2;*RST;{ask_own}") == "ASC;NORM;6;-200;{not_a_number}"
+    expect next_error("a") == -224
+    expect ask("b", ask_own) == "REAL,32;SWAP;3;-50;1000000"
+    expect ask("b", "FORM ASCII;FORM?") == "ASC"
+  })
+}
+
 test "a refused value changes nothing" with scenarios {
   with_server(() => {
     ask_all = "FREQ:STAR?;STOP?;SWE:POIN?;DISP:TRAC:Y:RLEV?;BAND:AUTO?;{ask_linked}"
@@ -121,6 +135,8 @@ test "a refused value changes nothing" with scenarios {
       ("DISP:TRAC:Y:RLEV 20.001", -222),
       ("BAND 2 kHz", -224),
       ("BAND:AUTO MAYBE", -224),
+      ("FORM REAL,64", -224),
+      ("FORM:BORD BIG", -224),
       ("BAND", -109),
       ("BAND wide", -104),
       ("BAND 1 s", -131),
@@ -311,6 +327,22 @@ test "a preamble describes the fetched trace, even after the settings change" wi
     expect numbers(ask("a", "{around_tone};BAND 1 kHz;SWE:TIME 25 ms;TRAC?"))[50] < -22.0
     expect ask("b", "*RST;SWE:UNC?") == "0"
     expect ask("a", "TRAC:PRE?").starts_with("99500000,100500000,101,1000,0.025,35,1,")
+  })
+}
+
+test "a preamble has the mark, whichever setting is to blame" with scenarios {
+  with_server(() => {
+    (settings, mark) = each(
+      ("BAND 1 kHz;SWE:TIME 2.5 s", "0"),
+      ("BAND 1 kHz;SWE:TIME 2.499999 s", "1"),
+      ("BAND 30", "0"),
+      ("BAND 10", "1"),  // The automatic sweep time stops at 4000 s.
+    )
+    _ = ask("a", "{around_tone};{settings};INIT:CONT OFF")
+    expect ask("a", "SWE:UNC?") == mark
+    wait(4000s)
+    expect numbers(ask("b", "TRAC?")).size == 101
+    expect ask("b", "TRAC:PRE?").split(',').get(6) == mark
   })
 }
 
