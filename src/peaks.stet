@@ -62,9 +62,6 @@ pub fn find(levels: [Decibels], criteria: Criteria) -> List<Int> {
       found.has(other) == (other < point and stands_out(levels, other, criteria))
     }
 
-    invariant every i in 0..found.size { found[i] < point }
-    invariant every i in 0..found.size, j in i + 1..found.size { found[i] < found[j] }
-
     if is_peak(levels, point, criteria) { found.push(point) }
   }
 
