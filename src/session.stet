@@ -37,6 +37,9 @@ pub fn Session.perform(edit self, edit connection: Connection, action: Action) {
   // A search goes on until the script moves the marker itself, and it only steps as it's told to.
   claim is_marker_command(action) or @marker == old @marker
   claim before Marker.step(_, direction) { direction_of(action) == direction }
+  claim if direction_of(action) is some(direction) and (old @marker).is_searching() {
+    marker.has_stepped(old @marker, direction, @marker)
+  }
 
   match action {
     :event(event) => @handle(edit connection, event)
@@ -164,8 +167,6 @@ fn Session.fetch(edit self, edit connection: Connection) -> List<u8> {
 }
 
 fn Session.step_marker(edit self, edit connection: Connection, direction: Direction) {
-  claim if (old @marker).is_searching() { marker.has_stepped(old @marker, direction, @marker) }
-
   if not @marker.is_searching() {
     newest = @newest_trace(edit connection)
     @marker.begin_search(newest, @criteria)
