@@ -1,5 +1,6 @@
 import ./crowds { Crowd, View }
 import ./helpers { setup_with, steady, sweep_of }
+import ./peaks { Criteria }
 import ./scene { Drift, Pulse, Signal }
 import ./setup { Change }
 import ./slow_model { input_at, level_of, most_power_seen, noise_range, swept_filter }
@@ -90,6 +91,20 @@ test "a signal that drifts within one point's time shows at every frequency that
   drifting = Signal { hertz: 100_000_000, dbm: -20, drift }
   levels = sweep_of([drifting], [:filter(:khz_1), :sweep_time(10_010ms)]).levels
   for point, level in levels { expect (level == -20) == (500 <= point <= 520) }
+}
+
+test "a signal that drifts by a few hertz is one peak in a narrow filter" {
+  drift = Drift { to_hertz: 100_000_100, time: 50s }
+  drifting = Signal { hertz: 100_000_000, dbm: -30, drift }
+  levels = sweep_of([drifting], [:center(100_000_040), :span(100), :filter(:hz_3)]).levels
+  expect peaks.find(levels, Criteria {}).size == 1
+}
+
+test "a chirp is one peak in a sweep that has ten points to the microsecond" {
+  drift = Drift { to_hertz: 2_000_000_000, time: 1ms }
+  chirp = Signal { hertz: 1_000_000_000, dbm: -10, drift }
+  changes: List<Change> = [:center(1_500_000_000), :span(3_000_000_000), :points(10_001)]
+  expect peaks.find(sweep_of([chirp], changes).levels, Criteria {}).size == 1
 }
 
 test "a pulsed signal shows only at the points during which it's on" {
