@@ -36,16 +36,16 @@ pub fn Response.detect(self, tones: [Tone], low: F64, high: F64) -> F64 {
 
   // The steps may straddle a lone signal, which has to read exactly. So the filter is also tuned
   // right onto the strongest tone that begins in the slice.
-  inside = nearby.filter(tone => low < F64(tone.low) < high)
+  inside = nearby.filter(tone => low < tone.low < high)
   strongest = inside.max_by(tone => tone.milliwatts) else return scan.highest()
-  tuning = F64(strongest.low)
+  tuning = strongest.low
   max(scan.highest(), nearby.sum(tone => @power(tone, @distance(tone, tuning, tuning))))
 }
 
 fn Response.half_widths(self, hertz: F64) -> F64 { 2.0 * hertz / @width }
 
 fn Response.distance(self, tone: Tone, low: F64, high: F64) -> F64 {
-  @half_widths(max(max(F64(tone.low) - high, low - F64(tone.high)), 0.0))
+  @half_widths(max(max(tone.low - high, low - tone.high), 0.0))
 }
 
 fn Response.power(self, tone: Tone, distance: F64) -> F64 {
@@ -82,8 +82,8 @@ fn Scan.new(response: Response, low: F64, high: F64) -> Scan {
 
 fn Scan.add(edit self, tone: Tone) {
   count = @skirts.size
-  start = @response.half_widths(F64(tone.low) - @low) / @step
-  end = @response.half_widths(F64(tone.high) - @low) / @step
+  start = @response.half_widths(tone.low - @low) / @step
+  end = @response.half_widths(tone.high - @low) / @step
 
   // The tone covers the tunings in first..after, which may be none.
   first = start.ceil().to_int_clamped(0, count)
@@ -95,12 +95,12 @@ fn Scan.add(edit self, tone: Tone) {
   }
 
   if first > 0 {
-    from_high = @response.half_widths(F64(tone.low) - @high)
+    from_high = @response.half_widths(tone.low - @high)
     @add_skirt(tone, first - 1, -1, from_high + F64(count - first) * @step)
   }
 
   if after < count {
-    from_low = @response.half_widths(@low - F64(tone.high))
+    from_low = @response.half_widths(@low - tone.high)
     @add_skirt(tone, after, 1, from_low + F64(after) * @step)
   }
 }

@@ -12,10 +12,10 @@ pub fn distort(tones: [Tone], attenuation: Attenuation) -> List<Tone> {
 
   var output = copy tones
   for i, a in tones {
-    output.push(multiple(a, 2, second * a.milliwatts.powi(2) / 4.0))
-    output.push(multiple(a, 3, third * a.milliwatts.powi(3) / 9.0))
+    output.push(multiple(a, 2.0, second * a.milliwatts.powi(2) / 4.0))
+    output.push(multiple(a, 3.0, third * a.milliwatts.powi(3) / 9.0))
 
-    squared = multiple(a, 2, a.milliwatts.powi(2))
+    squared = multiple(a, 2.0, a.milliwatts.powi(2))
     for j, b in tones {
       if i < j { output.extend(sum_and_difference(a, b, second)) }
       if i != j { output.extend(sum_and_difference(squared, b, third)) }
@@ -25,13 +25,13 @@ pub fn distort(tones: [Tone], attenuation: Attenuation) -> List<Tone> {
   output
 }
 
-fn multiple(tone: Tone, factor: Int, power: F64) -> Tone {
+fn multiple(tone: Tone, factor: F64, power: F64) -> Tone {
   Tone { low: tone.low * factor, high: tone.high * factor, milliwatts: power }
 }
 
 fn sum_and_difference(a: Tone, b: Tone, strength: F64) -> [Tone; 2] {
   power = strength * a.milliwatts * b.milliwatts
-  nearest = max(max(a.low - b.high, b.low - a.high), 0)
+  nearest = max(max(a.low - b.high, b.low - a.high), 0.0)
   furthest = max(a.high - b.low, b.high - a.low)
   [
     Tone { low: a.low + b.low, high: a.high + b.high, milliwatts: power },

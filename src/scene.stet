@@ -27,7 +27,7 @@ Pulse is Json {
 pub data Scene is Json { signals: Signals }
 
 // What a signal does during one point of a sweep: the frequencies that it covers, and its power.
-pub data Tone { low: Int, high: Int, milliwatts: F64 } where low <= high
+pub data Tone { low: F64, high: F64, milliwatts: F64 } where low <= high
 
 pub const built_in = Scene {
   signals: [
@@ -49,7 +49,7 @@ pub fn Scene.tones_during(self, from: Duration, to: Duration) -> List<Tone> {
 fn Signal.tone_during(self, from: Duration, to: Duration) -> Tone? {
   if @pulse is some(pulse) and not pulse.is_on_during(from, to) { return none }
   (low, high) = @drift?.range_during(@hertz, from, to) else (@hertz, @hertz)
-  Tone { low, high, milliwatts: milliwatts(@dbm) }
+  Tone { low: F64(low), high: F64(high), milliwatts: milliwatts(@dbm) }
 }
 
 fn Pulse.is_on_during(self, from: Duration, to: Duration) -> Bool {

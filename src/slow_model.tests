@@ -1,8 +1,9 @@
-// A slow model of what a point shows, from the rules in NOTES.md. It takes the filter's shape and
-// the noise from those rules too, so keep it from calling src/trace.stet or src/detector.stet.
+// A slow model of what a point shows, from the rules in NOTES.md. It takes the signals' movements,
+// the filter's shape and the noise from those rules too, so keep it from calling src/scene.stet,
+// src/trace.stet or src/detector.stet.
 import math { pi }
 import ./hardware { Decibels }
-import ./scene { Scene, Signal, Tone }
+import ./scene { Signal, Tone }
 import ./setup { Setup }
 import ./trace { Sweep }
 
@@ -38,7 +39,7 @@ pub fn most_power_seen(tones: [Tone], setup: Setup, point: Int) -> F64 {
   loop {
     var total = 0.0, nearest_edge = F64.infinity()
     for tone in tones {
-      (low, high) = (F64(tone.low), F64(tone.high))
+      (low, high) = (tone.low, tone.high)
       widths_away = (tuning - tuning.clamp(low, high)) / width
       total += tone.milliwatts * gain * F64(0.5).pow(4.0 * widths_away * widths_away)
       nearest_edge = min(nearest_edge, min((tuning - low).abs(), (tuning - high).abs()))
@@ -52,11 +53,36 @@ pub fn most_power_seen(tones: [Tone], setup: Setup, point: Int) -> F64 {
   }
 }
 
-// The real signals, during one point.
+// The real signals, during one point. Times are counted in ticks, of which a microsecond has as
+// many as the sweep has points, so that each point begins and ends exactly on one.
 pub fn input_at(signals: [Signal], sweep: Sweep, point: Int) -> List<Tone> {
-  time = sweep.setup.sweep_time()
-  Scene { signals }.tones_during(
-    sweep.started + time * point / sweep.setup.points,
-    sweep.started + time * (point + 1) / sweep.setup.points,
-  )
+  from = ticks(sweep.started, sweep) + i128(sweep.setup.sweep_time().micros() * point)
+  to = from + i128(sweep.setup.sweep_time().micros())
+  signals.filter_map(signal => {
+    if signal.pulse is some(pulse) {
+      period = ticks(pulse.on, sweep) + ticks(pulse.off, sweep)
+      if from % period >= ticks(pulse.on, sweep) and from / period == to / period { return none }
+    }
+
+    home = F64(signal.hertz)
+    var low = home, high = home
+    if signal.drift is some(drift) {
+      travel = F64(drift.to_hertz) - home
+      seen = shares_seen(ticks(drift.time, sweep), from, to).map(share => home + travel * share)
+      low = seen.min() else panic("a point has two ends")
+      high = seen.max() else panic("a point has two ends")
+    }
+
+    Tone { low, high, milliwatts: power_of(signal.dbm) }
+  })
+}
+
+fn ticks(time: Duration, sweep: Sweep) -> i128 { i128(time.micros()) * i128(sweep.setup.points) }
+
+// How far along its way a drifting signal is, from 0 to 1, at a point's ends and wherever it turns.
+fn shares_seen(leg: i128, from: i128, to: i128) -> List<F64> {
+  var shares = [from, to].map(tick => F64(((tick + leg) % (2 * leg) - leg).abs()) / F64(leg))
+  if from / (2 * leg) < to / (2 * leg) { shares.push(0.0) }
+  if (from + leg) / (2 * leg) < (to + leg) / (2 * leg) { shares.push(1.0) }
+  shares
 }

@@ -1,4 +1,4 @@
-import ./crowds { Crowd, View }
+import ./crowds { Crowd, Tenths, View }
 import ./helpers { setup_with, steady, sweep_of }
 import ./peaks { Criteria }
 import ./scene { Drift, Pulse, Signal }
@@ -149,6 +149,23 @@ test "each point shows the most power that the filter passes in its slice" (crow
   (signals, sweep) = (crowd.signals(), crowd.view.sweep())
   shown = record(Scene { signals }, sweep)
   for point in 0..shown.levels.size { expect_as_modeled(signals, shown, point) }
+}
+
+// A signal that's at the center halfway through the sweep, and moves at `pace` tenths of its speed.
+data Crossing { filter: hardware.Filter, points: hardware.PointCount, pace: Tenths, round: u16 }
+
+test "a drifting signal reads as the model says, and as one peak, at any scale" (drawn: Crossing) {
+  span = 100 * drawn.filter.width
+  setup = setup_with([:span(span), :filter(drawn.filter), :points(drawn.points), :attenuation(0)])
+  half_way = span * drawn.pace / 20
+  drift = Drift { to_hertz: setup.center + half_way, time: setup.sweep_time() }
+  signals = [Signal { hertz: setup.center - half_way, dbm: -30, drift }]
+
+  shown = record(Scene { signals }, Sweep { setup, started: drift.time * 2 * Int(drawn.round) })
+  for point in 0..shown.levels.size { expect_as_modeled(signals, shown, point) }
+
+  // A signal that keeps up with the sweep is a level line.
+  expect peaks.find(shown.levels, Criteria {}).size == if drawn.pace == 10 { 0 } else { 1 }
 }
 
 type FewSignals = List<Signal> where it.size <= 3
