@@ -25,7 +25,7 @@
 - The first and last points of a trace are never peaks. A pulsed signal can show as several peaks, or be missed by a fast sweep, as on a bench instrument.
 - Noise apart, a point is within 0.05 dB of the greatest total of signals and products that the filter passes at any one tuning in its slice, calibrated or not. So signals that the filter tells apart aren't added together. Markers, peak lists and the distortion check use these levels.
 - An uncalibrated sweep makes the filter wider, and a signal's power lower, by the factor s(r) / s(0.4). Here r is span / (sweep time × width²), and s(r) is √(1 + (r × ln 4 / π)²). So a sweep that's barely too fast is marked before the error shows.
-- A pulsed signal counts in full if it's on at any time during a point, and a drifting one at every frequency that it covers then.
+- A pulsed signal counts in full if it's on at any time during a point, and a drifting one at every frequency that it covers then. It drifts smoothly, however narrow the filter or short the point.
 - The largest scene, at 10,001 points, gives its trace within a few seconds.
 - Nothing follows the attenuation, and the span has no automatic mode.
 - The noise is -150 dBm/Hz plus the attenuation, give or take 2.5 dB. The mixer makes second- and third-order products of each signal and each pair, with intercepts of 55 and 15 dBm. It doesn't compress.

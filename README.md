@@ -109,7 +109,7 @@ Each point of a trace covers the frequencies that are nearest to it. Noise apart
 2. **Automatic settings.** It's proved that the filter is the narrowest that will do, the sweep time the shortest, and the attenuation the least, by the three rules above. The attenuation's proof goes by the intercepts and the table of each filter's noise. That the table is right, and that the products then vanish from a trace, are only tested.
 3. **Calibration.** It's proved that a sweep counts as uncalibrated exactly when it's too fast for its filter. That never happens with an automatic filter, nor with an automatic sweep time unless 4000 s is too fast. That an unmarked sweep reads true, and a marked one low and wide, is only tested.
 4. **Traces.** It's proved that `TRAC?` replies with the levels of one sweep, which ran to its end with no change of settings, whatever other scripts do meanwhile. That's the sweep which is kept for `TRAC:PRE?`, and it has a level for each point. That it's the newest, and how it and the preamble are written, are only tested.
-5. **Levels.** These are only tested. Generated scenes and settings are compared with a slow scan of each point's slice, which has its own filter shape and noise. It takes the signals' movements and the mixer's products from the code, and those have tests of their own.
+5. **Levels.** These are only tested. Generated scenes and settings are compared with a slow scan of each point's slice, which has its own signal movements, filter shape and noise. It takes the mixer's products from the code, and those have tests of their own.
 6. **Peaks.** It's proved that a search finds exactly the peaks, and that each step puts the marker on the highest or the nearest one that's left in its direction, the leftmost if they tie. The marker never returns to a frequency in one search, and only turns off when no peak is left that way. No command ends a search but `CALC:MARK:MAX`, `CALC:MARK:X` and `*RST`. Any two peaks have a dip between them, and a list has each peak once, highest first. That a search or a list is given the newest trace and the script's own excursion and threshold is only tested, as is `CALC:MARK:Y?`.
 7. **The distortion check.** It's proved that it makes no change to the instrument, that its second sweep differs from its first only by 10 dB of attenuation, and that it judges every peak by the limits in NOTES.md. That those limits tell real signals from distortion is only tested: on a grid of mixes under the worst noise, and on generated scenes in which steady, drifting and pulsed signals share a point with products.
 

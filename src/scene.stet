@@ -26,6 +26,10 @@ Pulse is Json {
 
 pub data Scene is Json { signals: Signals }
 
+// A time with its fraction of a microsecond, which a Duration can't hold. A point of a sweep may
+// take only a tenth of one.
+pub data Instant { whole: Duration, fraction: F64 = 0.0 }
+
 // What a signal does during one point of a sweep: the frequencies that it covers, and its power.
 pub data Tone { low: F64, high: F64, milliwatts: F64 } where low <= high
 
@@ -42,14 +46,16 @@ pub const built_in = Scene {
 pub fn milliwatts(level: Decibels) -> F64 { F64(10).pow(F64(level.units) / 10_000.0) }
 
 // The signals that are on at any time from `from` to `to`.
-pub fn Scene.tones_during(self, from: Duration, to: Duration) -> List<Tone> {
+pub fn Scene.tones_during(self, from: Instant, to: Instant) -> List<Tone> {
   @signals.filter_map(signal => signal.tone_during(from, to))
 }
 
-fn Signal.tone_during(self, from: Duration, to: Duration) -> Tone? {
-  if @pulse is some(pulse) and not pulse.is_on_during(from, to) { return none }
-  (low, high) = @drift?.range_during(@hertz, from, to) else (@hertz, @hertz)
-  Tone { low: F64(low), high: F64(high), milliwatts: milliwatts(@dbm) }
+fn Signal.tone_during(self, from: Instant, to: Instant) -> Tone? {
+  // A pulse only switches on a whole microsecond, so the fractions make no difference to it.
+  if @pulse is some(pulse) and not pulse.is_on_during(from.whole, to.whole) { return none }
+  home = F64(@hertz)
+  (low, high) = @drift?.range_during(home, from, to) else (home, home)
+  Tone { low, high, milliwatts: milliwatts(@dbm) }
 }
 
 fn Pulse.is_on_during(self, from: Duration, to: Duration) -> Bool {
@@ -57,12 +63,12 @@ fn Pulse.is_on_during(self, from: Duration, to: Duration) -> Bool {
   from < latest_start + @on
 }
 
-fn Drift.range_during(self, home: Int, from: Duration, to: Duration) -> (Int, Int) {
+fn Drift.range_during(self, home: F64, from: Instant, to: Instant) -> (F64, F64) {
   // The extremes come at the ends of the interval, or where the signal turns back.
-  turn = from.round_up(@time)
+  turn = from.whole.round_down(@time) + @time
   var low = @frequency_at(home, from), high = low
-  for time in [min(turn, to), min(turn + @time, to)] {
-    frequency = @frequency_at(home, time)
+  for whole in [turn, turn + @time] {
+    frequency = @frequency_at(home, if whole <= to.whole { Instant { whole } } else { to })
     low = min(low, frequency)
     high = max(high, frequency)
   }
@@ -70,9 +76,11 @@ fn Drift.range_during(self, home: Int, from: Duration, to: Duration) -> (Int, In
   (low, high)
 }
 
-fn Drift.frequency_at(self, home: Int, time: Duration) -> Int {
-  into_cycle = time - time.round_down(@time * 2)
-  from_home = min(into_cycle, @time * 2 - into_cycle)
-  shift = (@to_hertz - home).mul_div(from_home.micros(), @time.micros(), :half_even)
-  home + (shift else panic("a part of the drift is no more than all of it"))
+// Neither the time nor the frequency may be rounded. A signal that moved in steps would give the
+// filter's skirts teeth, and each of those would count as a peak.
+fn Drift.frequency_at(self, home: F64, time: Instant) -> F64 {
+  into_cycle = F64((time.whole - time.whole.round_down(@time * 2)).micros()) + time.fraction
+  each_way = F64(@time.micros())
+  from_home = min(into_cycle, 2.0 * each_way - into_cycle)
+  home + (F64(@to_hertz) - home) * from_home / each_way
 }

@@ -1,22 +1,28 @@
+fn quarter_microseconds(count: Int) -> Instant {
+  Instant { whole: count / 4 * 1us, fraction: F64(count % 4) / 4.0 }
+}
+
 test "a drifting signal goes there and back" {
   drift = Drift { to_hertz: 2000, time: 10s }
-  expect [0s, 5s, 10s, 12s, 20s, 21s].map(time => drift.frequency_at(1000, time))
-    == [1000, 1500, 2000, 1800, 1000, 1100]
-  expect drift.frequency_at(3000, 1s) == 2900
+  expect [0s, 5s, 10s, 12s, 20s, 21s].map(whole => drift.frequency_at(1000.0, Instant { whole }))
+    == [1000.0, 1500.0, 2000.0, 1800.0, 1000.0, 1100.0]
+  expect drift.frequency_at(3000.0, Instant { whole: 1s }) == 2900.0
 }
 
 type Short = Int where 1 <= it <= 30
+type Quarters = Int where 0 <= it <= 120
 
 test "a drift's range is that of every moment in the interval" (
   home: Frequency,
   to_hertz: Frequency,
   time: Short,
-  from: u8,
-  length: Short,
+  from: u16,
+  length: Quarters,
 ) {
   drift = Drift { to_hertz, time: time * 1us }
-  seen = List.filled_by(length, i => drift.frequency_at(home, (from + i) * 1us))
-  (low, high) = drift.range_during(home, Int(from) * 1us, (from + length - 1) * 1us)
+  moments = List.filled_by(length + 1, i => quarter_microseconds(from + i))
+  seen = moments.map(moment => drift.frequency_at(F64(home), moment))
+  (low, high) = drift.range_during(F64(home), moments[0], moments[length])
   expect seen.min() == low and seen.max() == high
 }
 

@@ -5,7 +5,7 @@ import random
 import ./detector { Response }
 import ./hardware { Decibels }
 import ./mixer
-import ./scene { Scene, milliwatts }
+import ./scene { Instant, Scene, milliwatts }
 import ./setup { Setup }
 
 // How far the noise strays from its floor, either way, in dB.
@@ -65,7 +65,6 @@ pub fn record(scene: Scene, sweep: Sweep) -> Trace {
 
   setup = sweep.setup
   response = response_of(setup)
-  sweep_time = setup.sweep_time()
   attenuation = setup.attenuation()
   spacing = F64(setup.span) / F64(setup.points - 1)
   floor = milliwatts(noise_floor(setup))
@@ -74,10 +73,7 @@ pub fn record(scene: Scene, sweep: Sweep) -> Trace {
   var rng = random.stream(sweep.started.micros(), attenuation)
   var levels = List<Decibels>()
   for point in 0..setup.points {
-    input = scene.tones_during(
-      sweep.started + sweep_time * point / setup.points,
-      sweep.started + sweep_time * (point + 1) / setup.points,
-    )
+    input = scene.tones_during(sweep.start_of(point), sweep.start_of(point + 1))
     tones = mixer.distort(input, attenuation)
     middle = F64(setup.start()) + spacing * F64(point)
     signal = response.detect(tones, middle - spacing / 2.0, middle + spacing / 2.0)
@@ -86,6 +82,14 @@ pub fn record(scene: Scene, sweep: Sweep) -> Trace {
   }
 
   Trace { sweep, levels }
+}
+
+fn Sweep.start_of(self, point: Int) -> Instant {
+  scaled = @setup.sweep_time().micros() * point
+  Instant {
+    whole: @started + scaled / @setup.points * 1us,
+    fraction: F64(scaled % @setup.points) / F64(@setup.points),
+  }
 }
 
 fn to_dbm(power: F64) -> Decibels {
