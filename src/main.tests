@@ -442,6 +442,17 @@ test "a search doesn't meet a drifting signal again in a later sweep" with scena
   })
 }
 
+test "a search from a frequency doesn't stop again on the peak that's there" with scenarios {
+  with_server(() => {
+    // The top of each signal is flat for several points.
+    _ = ask("a", "FREQ:CENT 100.5 MHz;SPAN 3 MHz;BAND 100 kHz;SWE:POIN 10001")
+    expect ask("a", "CALC:MARK:X 100 MHz;Y?") == "-10"
+    expect step("a", "LEFT") == not_a_number
+    expect step("a", "NEXT").starts_with("100999")
+    expect step("a", "LEFT") == not_a_number
+  })
+}
+
 test "a search with no trace leaves no marker" with scenarios {
   with_server(() => {
     expect step("a", "NEXT") == not_a_number
