@@ -480,6 +480,13 @@ fn falls_away(levels: [F64], point: Int, way: Int, excursion: F64) -> Bool {
   false
 }
 
+// Whether the trace stays within the excursion of a peak, all the way from it to the marker.
+fn is_on_top(levels: [F64], peak: Int, marker: Int, excursion: F64) -> Bool {
+  levels[min(peak, marker)..max(peak, marker) + 1].all(
+    level => levels[peak] - level < excursion - 0.0005
+  )
+}
+
 type Point = Int where 0 <= it <= 100
 type Move = next | left | right | retune
 type Moves = List<Move> where it.size <= 20
@@ -503,7 +510,7 @@ test "any search goes where a script works out from the trace" (
     var unseen = List
       .filled_by(101, point => point)
       .filter(
-        point => point != position
+        point => not is_on_top(levels, point, position, F64(excursion))
           and [-1, 1].all(way => falls_away(levels, point, way, F64(excursion)))
       )
     expect ask("a", "CALC:MARK:X?") == hertz_at(position)

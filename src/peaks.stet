@@ -145,8 +145,19 @@ pub spec fn is_fresh(walk: Walk, levels: [Decibels], criteria: Criteria) -> Bool
   walk.levels == levels and walk.criteria == criteria and walk.visited == [walk.position]
 }
 
+// A peak is waiting until the walk has been anywhere on its top.
 spec fn is_waiting(walk: Walk, point: Int) -> Bool {
-  stands_out(walk.levels, point, walk.criteria) and not walk.visited.has(point)
+  stands_out(walk.levels, point, walk.criteria)
+    and every stop in walk.visited { is_off_top(walk.levels, walk.criteria, point, stop) }
+}
+
+// The trace falls by the excursion on the way from the peak to the other point.
+spec fn is_off_top(levels: [Decibels], criteria: Criteria, peak: Int, other: Int) -> Bool {
+  top = levels.get(peak) else return false
+  any dip in 0..levels.size {
+    (peak <= dip <= other or other <= dip <= peak)
+      and levels[dip].units <= top.units - criteria.excursion.units
+  }
 }
 
 spec fn is_ahead(walk: Walk, direction: Direction, point: Int) -> Bool {
