@@ -21,7 +21,7 @@
 - A sweep may hang over either end of the band, since moving the center never narrows the span.
 - Any change to the settings discards the trace, and restarts a sweep that's under way. After a single sweep has ended, a change leaves nothing to fetch (-230) until `INIT`. Repeating a setting changes nothing.
 - `INIT`, and switching `INIT:CONT` either way, discard the trace and begin a sweep.
-- A search keeps the sweep, excursion and threshold with which it began, until `CALC:MARK:MAX`, `CALC:MARK:X` or `*RST`. So a script can zoom in on each peak between steps. After `CALC:MARK:X`, the first step begins a search from there.
+- A search keeps the sweep, excursion and threshold with which it began, until `CALC:MARK:MAX`, `CALC:MARK:X` or `*RST`. So a script can zoom in on each peak between steps. After `CALC:MARK:X`, the first step begins a search from there. If the marker is on a peak's top, which reaches as far as the trace stays within the excursion of the peak, that peak counts as visited.
 - The first and last points of a trace are never peaks. A pulsed signal can show as several peaks, or be missed by a fast sweep, as on a bench instrument.
 - Noise apart, a point is within 0.05 dB of the greatest total of signals and products that the filter passes at any one tuning in its slice, calibrated or not. So signals that the filter tells apart aren't added together. Markers, peak lists and the distortion check use these levels.
 - An uncalibrated sweep makes the filter wider, and a signal's power lower, by the factor s(r) / s(0.4). Here r is span / (sweep time × width²), and s(r) is √(1 + (r × ln 4 / π)²). So a sweep that's barely too fast is marked before the error shows.

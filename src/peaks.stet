@@ -84,6 +84,13 @@ pub spec fn outranks(levels: [Decibels], first: Int, second: Int) -> Bool {
   a > b or (a == b and first < second)
 }
 
+// So a stop at one peak never makes a walk pass over another.
+pub proof fn tops_are_separate(levels: [Decibels], criteria: Criteria, peak: Int, other: Int) {
+  require stands_out(levels, peak, criteria) and stands_out(levels, other, criteria)
+
+  claim is_off_top(levels, criteria, peak, other) == (peak != other)
+}
+
 pub type Direction = next_highest | left | right
 
 // A walk keeps the trace on which it began. Noise reorders the peaks in each new sweep, and drift
@@ -105,10 +112,17 @@ pub fn Walk.new(levels: [Decibels], criteria: Criteria, start: Int) -> Walk {
   Walk {
     levels,
     position: start,
-    unvisited: find(levels, criteria).filter(point => point != start),
+    unvisited: find(levels, criteria).filter(peak => falls_between(levels, criteria, peak, start)),
     criteria: proof_only(criteria),
     visited: proof_only([start]),
   }
+}
+
+fn falls_between(levels: [Decibels], criteria: Criteria, peak: Int, other: Int) -> Bool {
+  claim result == is_off_top(levels, criteria, peak, other)
+
+  foot = levels[peak] - criteria.excursion
+  levels[min(peak, other)..max(peak, other) + 1].any(level => level <= foot)
 }
 
 // Returns false if every peak in that direction has been visited.
