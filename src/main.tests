@@ -460,6 +460,16 @@ test "a search with no trace leaves no marker" with scenarios {
   })
 }
 
+test "a step that can't begin a search turns the marker off" with scenarios {
+  with_server(() => {
+    (change, code) = each(("POW:ATT 5", -230), ("FREQ:CENT 200 MHz;INIT", -200))
+    _ = ask("a", "{overdriven};INIT:CONT OFF;CALC:MARK:X 101 MHz")
+    _ = ask("b", change)
+    expect step("a", each("NEXT", "LEFT", "RIGHT")) == not_a_number
+    expect next_error("a") == code
+  })
+}
+
 test "the list of peaks obeys the threshold and the excursion" with scenarios {
   with_server(() => {
     expect ask("a", "{overdriven};CALC:MARK:PEAK:THR -58;THR?;CALC:PEAK?")
