@@ -100,3 +100,8 @@ pub spec fn has_stepped(before: Marker, direction: Direction, after: Marker) -> 
     and is_step(was.walk, direction, now.walk)
     and after.frequency == now.sweep.frequency_of(now.walk.position)
 }
+
+// The marker is off, or is somewhere else.
+pub spec fn has_left(before: Marker, after: Marker) -> Bool {
+  after.frequency is none or after.frequency != before.frequency
+}

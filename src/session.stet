@@ -41,6 +41,9 @@ pub fn Session.perform(edit self, edit connection: Connection, action: Action) {
     marker.has_stepped(old @marker, direction, @marker)
   }
 
+  // However a step ends, a script never reads the same frequency after it as before it.
+  claim if direction_of(action) is not none { marker.has_left(old @marker, @marker) }
+
   match action {
     :event(event) => @handle(edit connection, event)
     :change(change) => state.change(instrument => instrument.apply(change))
