@@ -74,7 +74,7 @@ Add `?` to a setting to read it.
 | `TRACe[:DATA]? [TRACE1]` | The newest complete sweep in dBm, as text or an IEEE 488.2 block. It waits if the first is under way |
 | `TRACe:PREamble?` | Describes the trace that you last fetched: start, stop, points, filter width, sweep time, attenuation, uncalibrated, and when it began, in seconds since the server started |
 | `CALCulate:MARKer:MAXimum[:PEAK]` | Puts the marker on the highest point, and begins a search |
-| `CALCulate:MARKer:MAXimum:NEXT`, `:LEFT`, `:RIGHt` | Steps to the highest or the nearest peak that the search hasn't visited. With none left, the marker turns off |
+| `CALCulate:MARKer:MAXimum:NEXT`, `:LEFT`, `:RIGHt` | Steps to the highest or the nearest peak that the search hasn't visited. With none left, or if the step fails for another reason, the marker turns off |
 | `CALCulate:MARKer:Y?` | The newest sweep's level at the marker |
 | `CALCulate:PEAKs?` | The number of peaks, and then each one's frequency and level, highest first |
 | `MEASure:DISTortion?` | Sweeps twice, the second time with 10 dB more attenuation. Gives the number of peaks, and then each one's frequency, level, drop in dB, and `REAL`, `DISTORTION` or `UNSURE` |

@@ -5,6 +5,9 @@ import ./peaks { Criteria, Direction, Walk, has_peak_ahead, is_fresh, is_step, o
 import ./trace { Hertz, Trace }
 
 pub type Marker { frequency: Hertz? = none, search: Search? = none }
+  claim if @search is some(search) and @frequency is some(shown) {
+    search.sweep.point_nearest(shown) == search.walk.position
+  }
 
 type Search { sweep: trace.Sweep, walk: Walk }
   claim @walk.levels.size == @sweep.setup.points

@@ -171,8 +171,9 @@ fn Session.fetch(edit self, edit connection: Connection) -> List<u8> {
 
 fn Session.step_marker(edit self, edit connection: Connection, direction: Direction) {
   if not @marker.is_searching() {
-    newest = @newest_trace(edit connection)
-    @marker.begin_search(newest, @criteria)
+    var placed = replace(edit @marker, Marker.off())  // It stays off if no search can begin.
+    placed.begin_search(@newest_trace(edit connection), @criteria)
+    @marker = placed
   }
 
   @marker.step(direction)
