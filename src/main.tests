@@ -308,6 +308,14 @@ test "a binary trace has the same levels as one in text" with scenarios {
   })
 }
 
+test "a trace can be fetched straight after its format is set" with scenarios {
+  with_server(() => {
+    format = each("FORM REAL,32;FORM:BORD SWAP", "FORM:DATA REAL,32")
+    block = write_bytes("a", "{around_tone};{format};{each("TRAC?", "TRAC:DATA?")}\n", 1s).bytes()
+    expect block.size == 410 and block.starts_with("#3404")
+  })
+}
+
 test "a change during a sweep starts it again, and a fetch waits for all of it" with scenarios {
   with_server(() => {
     expect ask("a", "{around_tone};SWE:TIME 10;TRAC?;TRAC:PRE?") == ""
