@@ -43,7 +43,7 @@ print(ask("MEAS:DIST?"))  # Those at 99 and 102 MHz are DISTORTION.
 
 ## Commands
 
-A line holds one or more commands, separated by `;`, and their replies come back as one line. A keyword may be cut to its capitals and written in either case, and what's in brackets may be left out. Numbers are in Hz, seconds, dB and dBm, unless they have a suffix such as `MHz` or `ms`.
+A line holds one or more commands, separated by `;`, and their replies come back as one line. A keyword may be cut to its capitals and written in either case, and what's in brackets may be left out. A command that's spelled as below always means the same, with or without a leading colon. It may also leave out the keywords that it shares with the one before, apart from that one's last, as in `FREQ:CENT 1 GHz;SPAN 1 MHz`. Numbers are in Hz, seconds, dB and dBm, unless they have a suffix such as `MHz` or `ms`.
 
 Add `?` to a setting to read it.
 

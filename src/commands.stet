@@ -79,13 +79,13 @@ pub type Parser {
 
 pub fn Parser.new() -> Parser { Parser {} }
 
-// As in SCPI, `FREQ:CENT 1e9;SPAN 1e6` looks for SPAN beside CENT. A command that isn't there is
-// looked for at the root, so the colon in `FREQ:CENT 1e9;:INIT` may be left out.
+// As in SCPI, `FREQ:CENT 1e9;SPAN 1e6` looks for SPAN beside CENT. But a command is looked for at
+// the root first, so the colon in `FORM:BORD SWAP;:TRAC?` may always be left out.
 pub fn Parser.parse(edit self, text: Str) -> Command {
   statement = scpi.split_statement(text)
-  nearby = @branch + statement.keywords
-  is_nearby = not statement.is_from_root and find_header(nearby, statement.is_query) is not none
-  keywords = if is_nearby { nearby } else { statement.keywords }
+  is_whole =
+    statement.is_from_root or find_header(statement.keywords, statement.is_query) is not none
+  keywords = if is_whole { statement.keywords } else { @branch + statement.keywords }
   header = find_header(keywords, statement.is_query) else fail Problem.undefined_header
   if not keywords[0].starts_with("*") { @branch = keywords[..keywords.size - 1] }
 
