@@ -105,12 +105,12 @@ Each point of a trace covers the frequencies that are nearest to it. Noise apart
 
 ## What's proved, and what's only tested
 
-1. **Fixed settings.** It's proved that an accepted setting reads back as it was set, and that a change leaves every other setting fixed where it was, or on automatic. Only a start or a stop that would put the span or the center out of range is a conflict, and then nothing changes. No query changes a setting, and no command does but `*RST` and those that set one.
+1. **Fixed settings.** It's proved that an accepted setting reads back as it was set, and that a change leaves every other setting fixed where it was, or on automatic. Only a start or a stop that would put the span or the center out of range is a conflict, and then nothing changes. No query changes a setting, and no command does but `*RST` and those that set one. This covers the settings that shape a sweep. The sweep mode, the data format and the marker's settings are only tested.
 2. **Automatic settings.** It's proved that the filter is the narrowest that will do, the sweep time the shortest, and the attenuation the least, by the three rules above. The attenuation's proof goes by the intercepts and the table of each filter's noise. That the table is right, and that the products then vanish from a trace, are only tested.
 3. **Calibration.** It's proved that a sweep counts as uncalibrated exactly when it's too fast for its filter. That never happens with an automatic filter, nor with an automatic sweep time unless 4000 s is too fast. That an unmarked sweep reads true, and a marked one low and wide, is only tested.
 4. **Traces.** It's proved that `TRAC?` replies with the levels of one sweep, which ran to its end with no change of settings, whatever other scripts do meanwhile. That's the sweep which is kept for `TRAC:PRE?`, and it has a level for each point. That it's the newest, and how it and the preamble are written, are only tested.
 5. **Levels.** These are only tested. Generated scenes and settings are compared with a slow scan of each point's slice, which has its own signal movements, filter shape and noise. It takes the mixer's products from the code, and those have tests of their own.
-6. **Peaks.** It's proved that a search finds exactly the peaks, and that each step puts the marker on the highest or the nearest one that's left in its direction, the leftmost if they tie. The marker never returns to a frequency in one search, and only turns off when no peak is left that way. No command ends a search but `CALC:MARK:MAX`, `CALC:MARK:X` and `*RST`. Any two peaks have a dip between them, and a list has each peak once, highest first. That a search or a list is given the newest trace and the script's own excursion and threshold is only tested, as is `CALC:MARK:Y?`.
+6. **Peaks.** It's proved that a search finds exactly the peaks, and that each step puts the marker on the highest or the nearest one that's left in its direction, the leftmost if they tie. A search never stops twice on one peak's top, even the one where it began, and once it has begun, the marker only turns off when no peak is left that way. No step leaves the marker where it was, even if it fails. No command ends a search but `CALC:MARK:MAX`, `CALC:MARK:X` and `*RST`. Any two peaks have a dip between them, and a list has each peak once, highest first. That a search or a list is given the newest trace and the script's own excursion and threshold is only tested, as are `CALC:MARK:Y?` and that one drifting signal, crossed once, makes just one peak.
 7. **The distortion check.** It's proved that it makes no change to the instrument, that its second sweep differs from its first only by 10 dB of attenuation, and that it judges every peak by the limits in NOTES.md. That those limits tell real signals from distortion is only tested: on a grid of mixes under the worst noise, and on generated scenes in which steady, drifting and pulsed signals share a point with products.
 
 Reading commands and scenes, writing replies, and the limits on a connection's lines and waiting are only tested. So is that each command reaches the right rule, for which generated settings and searches are run against plain models.
