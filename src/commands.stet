@@ -1,7 +1,7 @@
 // The instrument's commands, and how they're spelled.
 import ./errors { Problem }
 import ./hardware {
-  Attenuation, Decibels, Filter, Frequency, PointCount, ReferenceLevel, Span, SweepTime,
+  Attenuation, Decibels, Filter, Frequency, PointCount, ReferenceLevel, Span, SweepCount, SweepTime,
 }
 import ./peaks { Excursion, Threshold }
 import ./scpi { Statement, read_number }
@@ -31,6 +31,7 @@ pub table Setting       | pattern: Str {
   start                 | "[SENSe]:FREQuency:STARt"
   stop                  | "[SENSe]:FREQuency:STOP"
   points                | "[SENSe]:SWEep:POINts"
+  count                 | "[SENSe]:SWEep:COUNt"
   reference_level       | "DISPlay:[WINDow1]:TRACe1:Y:[SCALe]:RLEVel"
   filter                | "[SENSe]:BANDwidth:[RESolution]"
   automatic_filter      | "[SENSe]:BANDwidth:[RESolution]:AUTO"
@@ -51,6 +52,7 @@ pub table Reading    | pattern: Str {
   identity           | "*IDN"
   next_error         | "SYSTem:ERRor:[NEXT]"
   uncalibrated       | "[SENSe]:SWEep:UNCalibrated"
+  finished_sweeps    | "[SENSe]:SWEep:COUNt:CURRent"
   operation_complete | "*OPC"
   trace              | "TRACe1:[DATA]"
   preamble           | "TRACe1:PREamble"
@@ -128,6 +130,7 @@ fn read_value(setting: Setting, text: Str) -> Action? {
     :start => :change(:start(try Frequency.of(read_number(text, :hertz))))
     :stop => :change(:stop(try Frequency.of(read_number(text, :hertz))))
     :points => :change(:points(try PointCount.of(read_number(text, :count))))
+    :count => :change(:count(try SweepCount.of(read_number(text, :count))))
     :reference_level => :change(:reference_level(try ReferenceLevel.of(read_decibels(text, :dbm))))
     :filter => :change(:filter(read_filter(text)))
     :automatic_filter => :change(read_automatic(:filter, text))

@@ -12,6 +12,7 @@ pub type Span = Int where min_span <= it <= max_frequency
 
 pub type SweepTime = Duration where min_sweep_time <= it <= max_sweep_time
 pub type PointCount = Int where 101 <= it <= 10_001
+pub type SweepCount = Int where 1 <= it <= 1000
 
 // A level in dBm, or the difference between two levels in dB.
 pub type Decibels = Decimal(3)

@@ -1,4 +1,4 @@
-// When the instrument sweeps, and which sweep a script may fetch.
+// When the instrument sweeps, and which sweeps a script may fetch.
 //
 // Nothing runs in the background. Sweeps under one setup all take the same time, so the clock alone
 // says how many have finished. Times are counted from when the instrument was switched on.
@@ -13,7 +13,7 @@ pub type Instrument {
   pub readonly is_continuous: Bool = true,
   pub readonly now: Duration = 0s,
 
-  // When the single sweep, or the run of continuous ones, began. It's none if there's no sweep
+  // When the run of sweeps began, whether it's single or continuous. It's none if there's no sweep
   // under this setup, either finished or under way.
   run_started: Duration? = 0s,
   setup_changed: ProofOnly<Duration> = proof_only(0s),
@@ -27,6 +27,9 @@ pub type Instrument {
   }
   claim every pub method except [apply, reset] { @setup == old @setup }
 
+// What a script can wait for: one sweep, or a hold, which is as many as the count in a row.
+pub type Wanted = sweep | hold
+
 pub type Progress = complete(Sweep) | sweeping(until: Duration) | idle
 
 pub fn Instrument.new() -> Instrument { Instrument {} }
@@ -37,30 +40,55 @@ pub fn Instrument.advance_to(edit self, now: Duration) {
   @now = now
 }
 
-// Returns the newest complete sweep, or else when there will be one.
-pub fn Instrument.progress(self) -> Progress {
-  // The sweep has run to its end, and no setting has changed since it began.
+// Returns the newest complete sweep, or the first sweep of the newest complete hold, or else when
+// there will be one.
+pub fn Instrument.progress(self, wanted: Wanted) -> Progress {
+  // Each sweep has run to its end, and no setting has changed since the first began.
   claim if result is :complete(sweep) {
     sweep.setup == @setup
       and sweep.started >= @setup_changed
-      and @now.micros() - sweep.started.micros() >= sweep.setup.sweep_time().micros()
+      and @now.micros() - sweep.started.micros() >= micros_for(wanted, sweep.setup)
   }
 
-  // A sweep that has had its time is never held back.
-  claim if @run_started is some(started) and @now - started >= @setup.sweep_time() {
+  // Sweeps that have had their time are never held back.
+  claim if @run_started is some(started)
+      and (@now - started).micros() >= micros_for(wanted, @setup) {
     result is :complete(_)
   }
 
-  first = @run_started else return :idle
-  sweep_time = @setup.sweep_time()
-  elapsed = @now - first
-  if elapsed < sweep_time { return :sweeping(first + sweep_time) }
+  // In single mode, the hold is the run itself, however long ago it ended.
+  claim if wanted is :hold and not @is_continuous and result is :complete(sweep) {
+    @run_started == sweep.started
+  }
 
-  newest = if @is_continuous { first + elapsed.round_down(sweep_time) - sweep_time } else { first }
-  :complete(Sweep { setup: @setup, started: newest })
+  first = @run_started else return :idle
+  needed = match wanted {
+    :sweep => 1
+    :hold => @setup.count
+  }
+
+  sweep_time = @setup.sweep_time()
+  finished = @finished_sweeps()
+  if finished < needed { return :sweeping(first + sweep_time * needed) }
+  :complete(Sweep { setup: @setup, started: first + sweep_time * (finished - needed) })
 }
 
-// A change discards the trace, and a sweep that's under way begins again.
+spec fn micros_for(wanted: Wanted, setup: Setup) -> Int {
+  setup.sweep_time().micros() * if wanted is :hold { setup.count } else { 1 }
+}
+
+// How many sweeps have finished since the run began, up to the count.
+pub fn Instrument.current_count(self) -> Int { min(@finished_sweeps(), @setup.count) }
+
+fn Instrument.finished_sweeps(self) -> Int {
+  first = @run_started else return 0
+  fitted = (@now - first).micros() / @setup.sweep_time().micros()
+  if @is_continuous { fitted } else { min(fitted, @setup.count) }
+}
+
+fn Instrument.is_sweeping(self) -> Bool { @is_continuous or @progress(:hold) is :sweeping(_) }
+
+// A change discards the trace, and a run that's under way begins again.
 pub fn Instrument.apply(edit self, change: Change) fails Problem {
   claim if succeeds { has_taken_effect(change, old @setup, @setup) }
   claim keeps_what_was_fixed(change, old @setup, @setup)
@@ -74,7 +102,7 @@ pub fn Instrument.apply(edit self, change: Change) fails Problem {
   changed.apply(change)
   if changed == @setup { return }
 
-  @run_started = if @is_continuous or @progress() is :sweeping(_) { @now } else { none }
+  @run_started = if @is_sweeping() { @now } else { none }
   @setup = changed
   @setup_changed = proof_only(@now)
 }
@@ -89,16 +117,12 @@ pub fn Instrument.reset(edit self) {
 // Discards the trace, so that the next one to be fetched was swept after this.
 pub fn Instrument.initiate(edit self) { @run_started = @now }
 
-// Gives up the sweep that's under way. A continuous run begins again.
+// Gives up all of the run that's under way. A continuous one begins again.
 pub fn Instrument.abort(edit self) {
-  if @is_continuous {
-    @run_started = @now
-  } else if @progress() is :sweeping(_) {
-    @run_started = none
-  }
+  if @is_continuous { @run_started = @now } else if @is_sweeping() { @run_started = none }
 }
 
-// Either way, a switch begins a sweep, so that the trace which is left on hold is a fresh one.
+// Either way, a switch begins a run, so that the trace which is left to fetch is a fresh one.
 pub fn Instrument.set_continuous(edit self, is_on: Bool) {
   if is_on != @is_continuous { @run_started = @now }
   @is_continuous = is_on

@@ -4,6 +4,7 @@ type Step =
   | wait(Ticks)
   | sweep_time(Ticks)
   | attenuation(Ticks)
+  | count(Ticks)
   | continuous(Bool)
   | initiate
   | abort
@@ -17,28 +18,28 @@ type Model {
   is_continuous: Bool = true,
   now: Int = 0,
   under_way: Samples? = [],
-  finished: Samples? = none,
+  finished: List<Samples> = [],  // all the sweeps of this run
 }
 
 fn Model.tick(edit self) {
   if edit @under_way is some(samples) { samples.push((@now, @setup)) }
   @now += 1
-  if @under_way?.size == @setup.sweep_time().ms() {
-    @finished = @under_way
-    @under_way = if @is_continuous { [] } else { none }
+  if @under_way is some(samples) and samples.size == @setup.sweep_time().ms() {
+    @finished.push(samples)
+    @under_way = if @is_continuous or @finished.size < @setup.count { [] } else { none }
   }
 }
 
 fn Model.restart(edit self) {
   @under_way = []
-  @finished = none
+  @finished = []
 }
 
 fn Model.change(edit self, change: Change) {
   before = @setup
   @setup.apply(change)
   if @setup == before { return }
-  @finished = none
+  @finished = []
   if @under_way is not none { @restart() }
 }
 
@@ -56,6 +57,10 @@ fn take_step(edit instrument: Instrument, edit model: Model, step: Step) {
       instrument.apply(:attenuation(amount))
       model.change(:attenuation(amount))
     }
+    :count(count) => {
+      instrument.apply(:count(count))
+      model.change(:count(count))
+    }
     :continuous(is_on) => {
       instrument.set_continuous(is_on)
       if is_on != model.is_continuous { model.restart() }
@@ -67,7 +72,8 @@ fn take_step(edit instrument: Instrument, edit model: Model, step: Step) {
     }
     :abort => {
       instrument.abort()
-      if model.is_continuous { model.restart() } else { model.under_way = none }
+      if model.under_way is not none { model.restart() }
+      if not model.is_continuous { model.under_way = none }
     }
     :reset => {
       instrument.reset()
@@ -76,20 +82,28 @@ fn take_step(edit instrument: Instrument, edit model: Model, step: Step) {
   }
 }
 
+fn expect_progress(progress: Progress, model: Model, needed: Int) {
+  length = model.setup.sweep_time().ms()
+  match progress {
+    :complete(first) => {
+      expect model.finished.last_items(needed).flatten()
+        == List.filled_by(needed * length, i => (first.started.ms() + i, first.setup))
+    }
+    :sweeping(until) => {
+      expect model.finished.size < needed
+      expect model.under_way?.size
+        == (needed - model.finished.size) * length - (until.ms() - model.now)
+    }
+    :idle => expect model.finished.is_empty() and model.under_way is none
+  }
+}
+
 test "the instrument agrees with one that sweeps a millisecond at a time" (steps: List<Step>) {
   var instrument = Instrument(), model = Model {}
   for step in steps {
     take_step(edit instrument, edit model, step)
-    match instrument.progress() {
-      :complete(sweep) => {
-        length = sweep.setup.sweep_time().ms()
-        expect model.finished == List.filled_by(length, i => (sweep.started.ms() + i, sweep.setup))
-      }
-      :sweeping(until) => {
-        expect model.finished is none
-        expect model.under_way?.size == (model.setup.sweep_time() - (until - instrument.now)).ms()
-      }
-      :idle => expect model.finished is none and model.under_way is none
-    }
+    expect_progress(instrument.progress(:sweep), model, 1)
+    expect_progress(instrument.progress(:hold), model, model.setup.count)
+    expect instrument.current_count() == min(model.finished.size, model.setup.count)
   }
 }

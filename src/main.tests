@@ -123,13 +123,15 @@ test "*RST resets the sender's own state apart from its errors, and nobody else'
 
 test "a refused value changes nothing" with scenarios {
   with_server(() => {
-    ask_all = "FREQ:STAR?;STOP?;SWE:POIN?;DISP:TRAC:Y:RLEV?;BAND:AUTO?;{ask_linked}"
+    ask_all = "FREQ:STAR?;STOP?;SWE:POIN?;COUN?;DISP:TRAC:Y:RLEV?;BAND:AUTO?;{ask_linked}"
     before = ask("a", ask_all)
     for (command, code) in [
       ("FREQ:CENT 3.1 GHz", -222),
       ("FREQ:SPAN 99", -222),
       ("FREQ:STAR 3 GHz", -221),
       ("SWE:POIN 10002", -222),
+      ("SWE:COUN 0", -222),
+      ("SWE:COUN 1001", -222),
       ("SWE:TIME 999 us", -222),
       ("POW:ATT -1", -222),
       ("DISP:TRAC:Y:RLEV 20.001", -222),
@@ -406,6 +408,45 @@ test "scripts that fight over the settings each get a trace that fits its preamb
         if offset > 50e3 { expect (level + 110.0 - attenuation).abs() <= 2.5 }
       }
     }
+  })
+}
+
+// ## Runs of sweeps
+
+const single = "*RST;INIT:CONT OFF"
+
+test "the count is shared, and leaves the time of one sweep alone" with scenarios {
+  with_server(() => {
+    expect ask("a", "SWE:COUN?;SENS:SWE:COUNT 1000;TIME?") == "1;0.001"
+    expect ask("b", "SWE:COUN?;*RST;SWE:COUN?") == "1000;1"
+  })
+}
+
+test "*OPC? and *WAI wait for the whole run, and a trace only for one sweep" with scenarios {
+  with_server(() => {
+    expect ask("a", "{single};{around_tone};SWE:TIME 10;COUN 3;INIT;SWE:COUN:CURR?") == "0"
+    expect ask("a", "{each("*OPC?", "*WAI;*OPC?")};SWE:COUN:CURR?") == ""
+    wait(10s)
+    expect numbers(ask("b", "TRAC?")).size == 101
+    expect ask("b", "SWE:COUN:CURR?") == "1"
+    wait(17s)
+    expect ask("a", "") == ""
+    expect ask("a", "") == "1;3"
+
+    last = ask("b", "TRAC?;TRAC:PRE?")
+    wait(1m)
+    expect ask("b", "ABOR;TRAC?;TRAC:PRE?;SWE:COUN:CURR?") == "{last};3"
+  })
+}
+
+test "a change restarts an unfinished run, and ABOR gives up all of it" with scenarios {
+  with_server(() => {
+    _ = ask("a", "{single};SWE:TIME 10;COUN 3;INIT")
+    wait(25s)
+    expect ask("b", "SWE:COUN:CURR?;POW:ATT 5;SWE:COUN:CURR?") == "2;0"
+    wait(25s)
+    expect ask("b", "SWE:COUN:CURR?;ABOR;SWE:COUN:CURR?;TRAC?") == "2;0;{not_a_number}"
+    expect next_error("b") == -230
   })
 }
 

@@ -76,7 +76,7 @@ fn Session.handle(edit self, edit connection: Connection, event: Event) {
       state.change(instrument => instrument.reset())
       self = Session { scene: @scene, errors: @errors, waiter: @waiter }
     }
-    :wait => @finish_single_sweep(edit connection)
+    :wait => @finish_single_run(edit connection)
     :initiate => state.change(instrument => instrument.initiate())
     :abort => state.change(instrument => instrument.abort())
     :highest_point => {
@@ -114,6 +114,7 @@ fn Session.setting_text(self, setting: Setting) -> Text {
     :start => "{setup.start()}"
     :stop => "{setup.stop()}"
     :points => "{setup.points}"
+    :count => "{setup.count}"
     :reference_level => decibels_text(setup.reference_level)
     :filter => "{setup.filter().width}"
     :automatic_filter => switch_text(setup.is_automatic(:filter))
@@ -135,8 +136,9 @@ fn Session.take_reading(edit self, edit connection: Connection, reading: Reading
     :identity => "Simulated,Swept Spectrum Analyzer,0,1.0"
     :next_error => @errors.next_reply()
     :uncalibrated => switch_text(state.current().setup.is_uncalibrated())
+    :finished_sweeps => "{state.current().current_count()}"
     :operation_complete => {
-      @finish_single_sweep(edit connection)
+      @finish_single_run(edit connection)
       "1"
     }
     :trace => return @fetch(edit connection)
@@ -149,8 +151,8 @@ fn Session.take_reading(edit self, edit connection: Connection, reading: Reading
   text.into_bytes()
 }
 
-fn Session.finish_single_sweep(edit self, edit connection: Connection) {
-  if not state.current().is_continuous { _ = @waiter.wait_for_sweep(edit connection) }
+fn Session.finish_single_run(edit self, edit connection: Connection) {
+  if not state.current().is_continuous { _ = @waiter.wait_for(edit connection, :hold) }
 }
 
 fn Session.fetch(edit self, edit connection: Connection) -> List<u8> {
@@ -158,7 +160,7 @@ fn Session.fetch(edit self, edit connection: Connection) -> List<u8> {
   // completed, and that's the sweep which the preamble will describe.
   claim if succeeds {
     @fetched is some(sweep)
-      and Instrument.progress returned :complete(sweep)
+      and Instrument.progress(_, :sweep) returned :complete(sweep)
       and result == transfer.encode(trace.record(@scene, sweep).levels, @encoding, @byte_order)
   } else {
     @fetched == old @fetched
@@ -202,11 +204,11 @@ fn Session.check_distortion(edit self, edit connection: Connection) -> Text {
 
 fn Session.newest_trace(edit self, edit connection: Connection) -> Trace {
   claim if succeeds {
-    Instrument.progress returned :complete(result.sweep)
+    Instrument.progress(_, :sweep) returned :complete(result.sweep)
       and result == trace.record(@scene, result.sweep)
   }
 
-  @record(@waiter.wait_for_sweep(edit connection) else fail Problem.no_trace)
+  @record(@waiter.wait_for(edit connection, :sweep) else fail Problem.no_trace)
 }
 
 // Other connections keep running while a large trace is worked out.

@@ -4,7 +4,7 @@
 // can't be stale, and no code has to write one setting because another has changed.
 import ./errors { Problem }
 import ./hardware {
-  Attenuation, Decibels, Filter, Frequency, PointCount, ReferenceLevel, Span, SweepTime,
+  Attenuation, Decibels, Filter, Frequency, PointCount, ReferenceLevel, Span, SweepCount, SweepTime,
 }
 
 const min_automatic_attenuation = 10
@@ -13,6 +13,7 @@ pub type Setup {
   pub readonly center: Frequency = 1_500_000_000,
   pub readonly span: Span = hardware.max_frequency,
   pub readonly points: PointCount = 1001,
+  pub readonly count: SweepCount = 1,  // the sweeps in a single run, and in a hold
   pub readonly reference_level: ReferenceLevel = 0,
 
   // Each of these is none while it's on automatic.
@@ -30,6 +31,7 @@ pub type Change =
   | start(Frequency)
   | stop(Frequency)
   | points(PointCount)
+  | count(SweepCount)
   | reference_level(ReferenceLevel)
   | filter(Filter)
   | sweep_time(SweepTime)
@@ -145,6 +147,7 @@ pub fn Setup.apply(edit self, change: Change) fails Problem {
     :start(start) => @set_edges(start, @stop())
     :stop(stop) => @set_edges(@start(), stop)
     :points(points) => @points = points
+    :count(count) => @count = count
     :reference_level(level) => @reference_level = level
     :filter(filter) => @fixed_filter = filter
     :sweep_time(time) => @fixed_sweep_time = time
@@ -173,6 +176,7 @@ pub spec fn has_taken_effect(change: Change, was: Setup, now: Setup) -> Bool {
     :start(start) => now.start() == start
     :stop(stop) => now.stop() == stop
     :points(points) => now.points == points
+    :count(count) => now.count == count
     :reference_level(level) => now.reference_level == level
     :filter(filter) => not now.is_automatic(:filter) and now.filter() == filter
     :sweep_time(time) => not now.is_automatic(:sweep_time) and now.sweep_time() == time
@@ -194,6 +198,7 @@ pub spec fn keeps_what_was_fixed(change: Change, was: Setup, now: Setup) -> Bool
 
   keeps_frequencies
     and (change is :points(_) or now.points == was.points)
+    and (change is :count(_) or now.count == was.count)
     and (change is :reference_level(_) or now.reference_level == was.reference_level)
     and every setting: Linked {
       was.is_automatic(setting) or names(change, setting) or is_held(setting, was, now)

@@ -1,6 +1,6 @@
 // Holds a connection's commands back until a sweep has had its time.
 import server/listener { Connection, EndReason }
-import ./instrument { Instrument }
+import ./instrument { Instrument, Wanted }
 import ./state
 import ./trace { Sweep }
 
@@ -11,21 +11,23 @@ pub type Waiter { closed_at: MonotonicTime? = none }
 
 pub fn Waiter.new() -> Waiter { Waiter {} }
 
-// Returns the newest complete sweep, and waits if the first is still under way. Returns none if the
-// instrument has none, and isn't making one.
-pub fn Waiter.wait_for_sweep(edit self, edit connection: Connection) -> Sweep? {
-  claim if succeeds and result is some(sweep) { Instrument.progress returned :complete(sweep) }
+// Returns the newest complete sweep, or the first of the newest hold, and waits if there isn't one
+// yet. Returns none if the instrument has none, and isn't making one.
+pub fn Waiter.wait_for(edit self, edit connection: Connection, wanted: Wanted) -> Sweep? {
+  claim if succeeds and result is some(sweep) {
+    Instrument.progress(_, wanted) returned :complete(sweep)
+  }
 
   loop {
     instrument = state.current()
-    progress = instrument.progress()
+    progress = instrument.progress(wanted)
     match progress {
       :complete(sweep) => return sweep
       :idle => return none
       :sweeping(until) => @pause(
         edit connection,
         until - instrument.now,
-        () => state.current().progress() != progress,
+        () => state.current().progress(wanted) != progress,
       )
     }
   }
