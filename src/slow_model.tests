@@ -1,6 +1,6 @@
 // A slow model of what a point shows, from the rules in NOTES.md. It takes the signals' movements,
 // the filter's shape and the noise from those rules too, so keep it from calling src/scene.stet,
-// src/trace.stet or src/detector.stet.
+// src/trace.stet, src/detector.stet or src/hold.stet.
 import math { pi }
 import ./hardware { Decibels }
 import ./scene { Signal, Tone }
@@ -21,6 +21,14 @@ pub fn power_of(level: Decibels) -> F64 { F64(10).pow(F64(level.units) / 1000.0 
 
 pub fn level_of(power: F64) -> Decibels {
   Decibels.from_float(10.0 * power.log10(), :half_even) else panic("no power")
+}
+
+// What a hold shows at a point where its sweeps had these levels: the lowest, the mean and the
+// highest.
+pub fn held(levels: [Decibels]) -> (Decibels, Decibels, Decibels) {
+  rising = levels.sorted()
+  mean = rising.sum(level => power_of(level) / F64(levels.size))
+  (rising[0], level_of(mean), rising[rising.size - 1])
 }
 
 // The least and the most noise that a point can have.

@@ -92,7 +92,7 @@ fn Sweep.start_of(self, point: Int) -> Instant {
   }
 }
 
-fn to_dbm(power: F64) -> Decibels {
+pub fn to_dbm(power: F64) -> Decibels {
   Decibels.from_float(10.0 * power.log10(), :half_even) else panic("there's always some noise")
 }
 
