@@ -56,6 +56,10 @@ pub table Reading    | pattern: Str {
   operation_complete | "*OPC"
   trace              | "TRACe1:[DATA]"
   preamble           | "TRACe1:PREamble"
+  hold_maximum       | "HOLD:MAXimum"
+  hold_minimum       | "HOLD:MINimum"
+  hold_average       | "HOLD:AVERage"
+  hold_preamble      | "HOLD:PREamble"
   marker_level       | "CALCulate:MARKer1:Y"
   peaks              | "CALCulate:PEAKs"
   distortion         | "MEASure:DISTortion"

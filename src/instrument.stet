@@ -77,6 +77,13 @@ spec fn micros_for(wanted: Wanted, setup: Setup) -> Int {
   setup.sweep_time().micros() * if wanted is :hold { setup.count } else { 1 }
 }
 
+// Whether the run of a sweep that was once complete has been discarded. Any later run began after
+// that sweep had ended.
+pub fn Instrument.has_discarded(self, sweep: Sweep) -> Bool {
+  first = @run_started else return true
+  first > sweep.started
+}
+
 // How many sweeps have finished since the run began, up to the count.
 pub fn Instrument.current_count(self) -> Int { min(@finished_sweeps(), @setup.count) }
 

@@ -3,8 +3,11 @@
 import tasks
 import server/fakes
 import server/scenarios { checkpoint, close, send_sigterm, wait, write_bytes }
-import ./hardware
+import ./hardware { Decibels }
+import ./helpers { setup_with }
 import ./setup
+import ./slow_model
+import ./trace
 
 const no_error = `0,"No error"`
 const identity = "Simulated,Swept Spectrum Analyzer,0,1.0"
@@ -380,7 +383,7 @@ test "*OPC? and *WAI wait for a single sweep, unless it's aborted" with scenario
 
 test "a shutdown doesn't wait for a long sweep" with scenarios {
   with_server(() => {
-    expect ask("a", "SWE:TIME 4000;TRAC?") == ""
+    expect ask("a", "SWE:TIME 4000;{each("TRAC?", "HOLD:MAX?")}") == ""
     since = checkpoint()
     send_sigterm()
     expect since.exit_codes() == [0]
@@ -447,6 +450,180 @@ test "a change restarts an unfinished run, and ABOR gives up all of it" with sce
     wait(25s)
     expect ask("b", "SWE:COUN:CURR?;ABOR;SWE:COUN:CURR?;TRAC?") == "2;0;{not_a_number}"
     expect next_error("b") == -230
+  })
+}
+
+// ## Holds
+
+const all_holds = "HOLD:MIN?;AVER?;MAX?"
+const around_pulse = "FREQ:CENT 1090 MHz;SPAN 10 MHz"
+
+fn levels_in(reply: Str) -> List<Decibels> {
+  reply.split(',').map(field => Decibels.read(field) else panic("not a level: {field}"))
+}
+
+// When a preamble's sweep began, in microseconds.
+fn began(preamble: Str) -> Int {
+  (numbers(preamble)[7] * 1e6).round().to_int() else panic("a time is finite")
+}
+
+// The reply to `all_holds` is what these traces come to.
+fn expect_holds_of(traces: [List<Decibels>], reply: Str) {
+  [lows, means, highs] = reply.split(';').map(levels_in) else panic("three replies")
+  expect [lows, means, highs].all(levels => levels.size == traces[0].size)
+  for point in 0..lows.size {
+    (low, mean, high) = slow_model.held(traces.map(levels => levels[point]))
+    expect lows[point] == low and highs[point] == high and (means[point] - mean).abs() <= 0.001
+  }
+}
+
+test "a hold catches the pulsed signal, in either format" with scenarios {
+  with_server(() => {
+    reply = ask("a", "{single};{around_pulse};SWE:COUN 14;INIT;{all_holds}")
+    [lows, means, highs] = reply.split(';').map(numbers) else panic("three replies")
+    expect highs[500].is_near(-30.0, 0.05) and lows[500] < -72.0
+    expect means[500].is_near(-38.45, 0.05) or means[500].is_near(-36.69, 0.05)
+
+    preamble = ask("a", "HOLD:PRE?")
+    expect preamble.starts_with("1085000000,1095000000,1001,100000,0.0025,25,0,")
+    expect numbers(preamble)[8..] == [14.0]
+
+    for (name, levels) in [("MIN", lows), ("AVER", means), ("MAX", highs)] {
+      block = write_bytes("a", "FORM REAL,32;HOLD:{name}?\n", 1s).bytes()
+      expect block.size == 4011 and block.starts_with("#44004")
+      for point, level in levels { expect F32(level).bits() == block.be32(6 + 4 * point) }
+    }
+  })
+}
+
+test "a hold is of exactly the sweeps that another script sees meanwhile" with scenarios {
+  with_server(() => {
+    settings = "{single};FREQ:CENT 100 MHz;SPAN 10 MHz;SWE:TIME 0.3;SWE:COUN 5"
+    _ = write_bytes("a", "{settings};INIT;{all_holds}\n", 10ms)
+    var seen = Map<Int, List<Decibels>>(), counts = List<Text>()
+    for _ in 0..20 {
+      [levels, preamble, count] =
+        ask("b", "TRAC?;TRAC:PRE?;SWE:COUN:CURR?").split(';').list() else panic("three replies")
+      seen[began(preamble)] = levels_in(levels)
+      counts.push(count)
+    }
+
+    expect counts.is_sorted() and Set.of(counts).keys() == ["1", "2", "3", "4", "5"]
+    expect_holds_of(seen.values(), ask("a", ""))
+    first = began(ask("a", "HOLD:PRE?"))
+    expect seen.keys() == List.filled_by(5, i => first + 300_000 * i)
+  })
+}
+
+test "a hold that's waited for follows a change, and fails if it's aborted" with scenarios {
+  with_server(() => {
+    is_aborted = each(false, true)
+    _ = write_bytes("a", "{single};SWE:TIME 0.2;SWE:COUN 5;INIT;HOLD:MAX?\n", 500ms)
+    _ = write_bytes("b", if is_aborted { "ABOR\n" } else { "SWE:POIN 101\n" }, 10ms)
+    if is_aborted {
+      expect write_bytes("a", "", 10ms).bytes() == "{not_a_number}\n"
+      expect ask("a", "TRAC?;SWE:COUN:CURR?") == "{not_a_number};0"
+      expect [next_error("a"), next_error("a"), next_error("a")] == [-230, -230, 0]
+    } else {
+      expect write_bytes("a", "", 950ms).bytes().is_empty()
+      expect numbers(write_bytes("a", "", 100ms).bytes().utf8_lossy().trim()).size == 101
+    }
+  })
+}
+
+test "a continuous hold is of the newest sweeps, and covers a drifting signal's path"
+    with scenarios {
+  drifting = `{"hertz": 100000000, "dbm": -20, "drift": {"to_hertz": 101000000, "ms": 50}}`
+  scenarios.run(
+    main,
+    settings: ["--listen", "127.0.0.1:8090", "--scene", "scene.json"],
+    files: [("scene.json", `{"signals": [` + drifting + "]}")],
+    () => {
+      _ = ask("a", "{single};FREQ:CENT 100.5 MHz;SPAN 2 MHz;BAND 100 kHz;SWE:COUN 100;INIT:CONT ON")
+      var earlier: Int? = none
+      for pause in [0s, 500ms, 50m] {
+        wait(pause)
+        [newest, lows, highs, preamble] = ask("a", "TRAC?;TRAC:PRE?;HOLD:MIN?;MAX?;PRE?")
+            .split(';')
+            .list()[1..]
+          else panic("five replies")
+        expect numbers(highs)[250..751].all(level => level.is_near(-20.0, 0.2))
+        expect numbers(lows).all(level => level < -70.0)
+        time = began(preamble)
+        expect time >= began(newest) - 99_000
+        if earlier is some(was) {
+          expect time - was >= pause.micros() and (time - was) % 1000 == 0
+        }
+
+        earlier = time
+      }
+    },
+  )
+}
+
+test "a hold stays until its count changes, and with a count of 1 it's the trace" with scenarios {
+  with_server(() => {
+    reply = ask("a", "{single};FREQ:CENT 100 MHz;SPAN 10 MHz;SWE:COUN 100;INIT;{all_holds}")
+    holds = reply.split(';').map(numbers)
+    expect holds.all(levels => levels[500].is_near(-10.0, 0.05))
+    expect holds[1][0..201].all(level => -75.5 < level < -74.3)
+    expect ask("a", "SWE:COUN 100;{all_holds}") == reply
+
+    expect ask("a", "SWE:COUN 1;HOLD:MAX?") == not_a_number
+    expect next_error("a") == -230
+    levels = ask("a", "INIT;TRAC?")
+    expect ask("a", all_holds) == "{levels};{levels};{levels}"
+  })
+}
+
+test "each preamble goes by its own script's fetches of its own kind" with scenarios {
+  with_server(() => {
+    _ = ask("a", "{single};{around_tone};SWE:COUN 3;INIT;*WAI;TRAC?")
+    of_trace = ask("a", "TRAC:PRE?")
+    expect ask("a", "HOLD:PRE?") == not_a_number
+    expect next_error("a") == -230
+
+    _ = ask("a", "HOLD:AVER?")
+    of_hold = ask("a", "HOLD:PRE?")
+    expect began(of_trace) - began(of_hold) == 50_000
+    expect ask("b", "HOLD:PRE?;SWE:COUN 2") == not_a_number
+    expect ask("a", "HOLD:MAX?;PRE?;TRAC:PRE?") == "{not_a_number};{of_hold};{of_trace}"
+    expect ask("a", "INIT;TRAC?;HOLD:PRE?").ends_with(";{of_hold}")
+    expect ask("a", "*RST;HOLD:PRE?") == not_a_number
+  })
+}
+
+test "scripts that fight over the settings each get a hold that fits its preamble" with scenarios {
+  with_server(() => {
+    _ = ask("a", "{around_tone};BAND 10 kHz;SWE:COUN 2;INIT:CONT {each("ON", "OFF")}")
+    changes = ["FREQ:CENT 99.8 MHz", "POW:ATT 50", "SWE:COUN 3"]
+    replies = simulate(only: [], () => tasks.map_index(3, i => {
+      wait(i * 50ms)  // A sweep takes 25 ms.
+      ask("client-{i}", "HOLD:MAX?;PRE?;{changes[i]};INIT;HOLD:MAX?;PRE?")
+    }))
+
+    parts = replies.join(";").split(';').map(field => copy field)
+    expect parts.size == 12
+    for pair in parts.chunks(2) {
+      [start, _, _, _, _, attenuation, _, _, count] =
+        pair[1].split(',').map(field => field.to_int() else 0) else panic("a short preamble")
+      described = setup_with([
+        :center(start + 500_000),
+        :span(1_000_000),
+        :points(101),
+        :filter(:khz_10),
+        :attenuation(attenuation),
+      ])
+      traces = List.filled_by(
+        count,
+        i => trace.record(scene.built_in, trace.Sweep {
+          setup: described,
+          started: began(pair[1]) * 1us + i * 25ms,
+        }).levels,
+      )
+      expect levels_in(pair[0])
+        == List.filled_by(101, point => slow_model.held(traces.map(levels => levels[point])).2)
+    }
   })
 }
 
@@ -667,6 +844,7 @@ test "it waits for no more than a minute, however many sweeps it asks for" with 
       "SWE:TIME 60.2;TRAC?",
       "SWE:TIME 4000;INIT:CONT OFF;*OPC?",
       "SWE:TIME 30.1;MEAS:DIST?",
+      "SWE:TIME 20.1;COUN 3;HOLD:MAX?",
       "SWE:TIME 40.5;INIT:CONT OFF;*WAI\n*RST;SWE:TIME 40;INIT:CONT OFF;*WAI",
     )
     (reply, took) = send_and_listen("*IDN?\n{line}\n*IDN?\n")

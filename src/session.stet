@@ -4,6 +4,8 @@ import server/listener { Connection, EndReason }
 import ./commands { Action, Event, Query, Reading, Setting }
 import ./distortion_check
 import ./errors { ErrorQueue, Problem }
+import ./hold { Statistic }
+import ./holding
 import ./instrument { Instrument }
 import ./marker { Marker }
 import ./peaks { Criteria, Direction }
@@ -20,7 +22,8 @@ pub type Session {
   waiter: Waiter = Waiter(),
   encoding: Encoding = :ascii,
   byte_order: ByteOrder = :big_endian,
-  fetched: Sweep? = none,  // the sweep behind the last trace that was sent
+  fetched: Sweep? = none,       // the sweep behind the last trace that was sent
+  fetched_hold: Sweep? = none,  // the first sweep of the last hold that was sent
   criteria: Criteria = Criteria {},
   marker: Marker = Marker.off(),
 }
@@ -143,6 +146,10 @@ fn Session.take_reading(edit self, edit connection: Connection, reading: Reading
     }
     :trace => return @fetch(edit connection)
     :preamble => transfer.preamble(@fetched else fail Problem.no_trace)
+    :hold_maximum => return @fetch_hold(edit connection, :maximum)
+    :hold_minimum => return @fetch_hold(edit connection, :minimum)
+    :hold_average => return @fetch_hold(edit connection, :average)
+    :hold_preamble => transfer.hold_preamble(@fetched_hold else fail Problem.no_trace)
     :marker_level => decibels_text(@marker.y(@newest_trace(edit connection)))
     :peaks => @list_peaks(edit connection)
     :distortion => @check_distortion(edit connection)
@@ -169,6 +176,12 @@ fn Session.fetch(edit self, edit connection: Connection) -> List<u8> {
   newest = @newest_trace(edit connection)
   @fetched = newest.sweep
   transfer.encode(newest.levels, @encoding, @byte_order)
+}
+
+fn Session.fetch_hold(edit self, edit connection: Connection, statistic: Statistic) -> List<u8> {
+  held = holding.newest(edit @waiter, edit connection, @scene)
+  @fetched_hold = held.first
+  transfer.encode(held.trace(statistic).levels, @encoding, @byte_order)
 }
 
 fn Session.step_marker(edit self, edit connection: Connection, direction: Direction) {

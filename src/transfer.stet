@@ -51,6 +51,8 @@ pub fn preamble(sweep: Sweep) -> Text {
   fields.join(",")
 }
 
+pub fn hold_preamble(first: Sweep) -> Text { "{preamble(first)},{first.setup.count}" }
+
 pub fn point_text(shown: Trace, point: Int) -> Text {
   "{hertz_text(shown.sweep.frequency_of(point))},{decibels_text(shown.levels[point])}"
 }

@@ -41,6 +41,11 @@ pub fn Waiter.wait_until(edit self, edit connection: Connection, time: Duration)
   }
 }
 
+// Long work calls this between its steps. It fails if a wait would have, but doesn't wait.
+pub fn Waiter.check_connection(edit self, edit connection: Connection) {
+  @pause(edit connection, 0s, () => false)
+}
+
 // This returns within a second, so that a shutdown is noticed during a long sweep.
 fn Waiter.pause(
   edit self,
