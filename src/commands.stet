@@ -3,6 +3,7 @@ import ./errors { Problem }
 import ./hardware {
   Attenuation, Decibels, Filter, Frequency, PointCount, ReferenceLevel, Span, SweepCount, SweepTime,
 }
+import ./hold { Statistic }
 import ./peaks { Excursion, Threshold }
 import ./scpi { Statement, read_number }
 import ./setup { Change, Linked }
@@ -20,9 +21,18 @@ pub type Action =
   | continuous(Bool)
   | encoding(Encoding)
   | byte_order(ByteOrder)
+  | source(Source)
   | marker(Hertz)
   | excursion(Excursion)
   | threshold(Threshold)
+
+// The levels that a script searches: those of the newest sweep, or one of a hold's.
+pub table Source | pattern: Str | statistic: Statistic? {
+  sweep          | "SWEep"      | none
+  maximum        | "MAXimum"    | :maximum
+  minimum        | "MINimum"    | :minimum
+  average        | "AVERage"    | :average
+}
 
 // A setting takes a value, and can also be queried.
 pub table Setting       | pattern: Str {
@@ -42,6 +52,7 @@ pub table Setting       | pattern: Str {
   continuous            | "INITiate:CONTinuous"
   encoding              | "FORMat:[TRACe]:[DATA]"
   byte_order            | "FORMat:BORDer"
+  source                | "CALCulate:SOURce"
   marker_frequency      | "CALCulate:MARKer1:X"
   excursion             | "CALCulate:MARKer1:PEAK:EXCursion"
   threshold             | "CALCulate:MARKer1:PEAK:THReshold"
@@ -145,6 +156,7 @@ fn read_value(setting: Setting, text: Str) -> Action? {
     :continuous => :continuous(scpi.read_switch(text))
     :encoding => :encoding(read_encoding(text))
     :byte_order => :byte_order(read_byte_order(text))
+    :source => :source(read_source(text))
     :marker_frequency => :marker(Hertz.units(read_number(text, :hertz, 3)))
     :excursion => :excursion(try Excursion.of(read_decibels(text, :decibels)))
     :threshold => :threshold(try Threshold.of(read_decibels(text, :dbm)))
@@ -175,4 +187,9 @@ fn read_byte_order(text: Str) -> ByteOrder {
   if scpi.is_keyword(text, "NORMal") { return :big_endian }
   if scpi.is_keyword(text, "SWAPped") { return :little_endian }
   fail Problem.illegal_value
+}
+
+fn read_source(text: Str) -> Source {
+  Source.all.first_where(source => scpi.is_keyword(text, source.pattern))
+    else fail Problem.illegal_value
 }

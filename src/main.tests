@@ -3,6 +3,7 @@
 import tasks
 import server/fakes
 import server/scenarios { checkpoint, close, send_sigterm, wait, write_bytes }
+import ./commands
 import ./hardware { Decibels }
 import ./helpers { setup_with }
 import ./setup
@@ -112,21 +113,23 @@ test "a sweep that's too fast for a fixed filter is marked" with scenarios {
 
 test "*RST resets the sender's own state apart from its errors, and nobody else's" with scenarios {
   with_server(() => {
-    ask_own = "FORM?;FORM:BORD?;:CALC:MARK:PEAK:EXC?;THR?;:CALC:MARK:X?"
+    ask_own = "FORM?;FORM:BORD?;:CALC:SOUR?;:CALC:MARK:PEAK:EXC?;THR?;:CALC:MARK:X?"
     for name in ["a", "b"] {
       _ = ask(name, "FORM REAL;FORM:BORD SWAP;CALC:MARK:PEAK:EXC 3;THR -50;CALC:MARK:X 1 MHz")
+      _ = ask(name, "CALC:SOUR minimum")
     }
 
-    expect ask("a", "BAND 2;*RST;{ask_own}") == "ASC;NORM;6;-200;{not_a_number}"
+    expect ask("a", "BAND 2;*RST;{ask_own}") == "ASC;NORM;SWE;6;-200;{not_a_number}"
     expect next_error("a") == -224
-    expect ask("b", ask_own) == "REAL,32;SWAP;3;-50;1000000"
+    expect ask("b", ask_own) == "REAL,32;SWAP;MIN;3;-50;1000000"
     expect ask("b", "FORM ASCII;FORM?") == "ASC"
   })
 }
 
 test "a refused value changes nothing" with scenarios {
   with_server(() => {
-    ask_all = "FREQ:STAR?;STOP?;SWE:POIN?;COUN?;DISP:TRAC:Y:RLEV?;BAND:AUTO?;{ask_linked}"
+    ask_all =
+      "FREQ:STAR?;STOP?;SWE:POIN?;COUN?;DISP:TRAC:Y:RLEV?;CALC:SOUR?;BAND:AUTO?;{ask_linked}"
     before = ask("a", ask_all)
     for (command, code) in [
       ("FREQ:CENT 3.1 GHz", -222),
@@ -142,6 +145,7 @@ test "a refused value changes nothing" with scenarios {
       ("BAND:AUTO MAYBE", -224),
       ("FORM REAL,64", -224),
       ("FORM:BORD BIG", -224),
+      ("CALC:SOUR PEAK", -224),
       ("BAND", -109),
       ("BAND wide", -104),
       ("BAND 1 s", -131),
@@ -731,13 +735,15 @@ type Fall = Int where 1 <= it <= 6  // Below 5 dB, the noise has peaks too.
 fn hertz_at(point: Int) -> Text { "{95_000_000 + 100_000 * point}" }
 
 test "any search goes where a script works out from the trace" (
+  source: commands.Source,
   start: Point?,
   excursion: Fall,
   moves: Moves,
 ) with scenarios {
   with_server(() => {
-    levels = numbers(ask("a", "{overdriven};SWE:POIN 101;INIT:CONT OFF;TRAC?"))
-    _ = ask("a", "CALC:MARK:PEAK:EXC {excursion}")
+    fetch: Text = if source is :sweep { "TRAC?" } else { "HOLD:{source.name}?" }
+    levels = numbers(ask("a", "{overdriven};SWE:POIN 101;COUN 2;INIT:CONT OFF;*WAI;{fetch}"))
+    _ = ask("a", "CALC:SOUR {source.name};CALC:MARK:PEAK:EXC {excursion}")
     _ = ask(
       "a",
       if start is some(point) { "CALC:MARK:X {hertz_at(point)}" } else { "CALC:MARK:MAX" },
@@ -757,7 +763,7 @@ test "any search goes where a script works out from the trace" (
         :right => unseen.first_where(point => point > position)
         :retune => {
           if is_searching {
-            _ = ask("a", "FREQ:SPAN 1 MHz;CALC:MARK:PEAK:EXC 50;INIT;CALC:PEAK?")
+            _ = ask("a", "FREQ:SPAN 1 MHz;CALC:MARK:PEAK:EXC 50;CALC:SOUR MIN;INIT;CALC:PEAK?")
           }
 
           continue
@@ -769,6 +775,45 @@ test "any search goes where a script works out from the trace" (
       position = expected else position
       unseen.retain(point => point != position)
     }
+  })
+}
+
+test "a pulsed signal is several peaks in a sweep, and one in the maximum" with scenarios {
+  with_server(() => {
+    settings = "{single};{around_pulse};BAND 1 MHz;SWE:TIME 0.2;SWE:COUN 7;CALC:MARK:PEAK:THR -60"
+    expect write_bytes("a", "{settings};INIT;*OPC?\n", 1350ms).bytes().is_empty()
+    expect write_bytes("a", "", 100ms).bytes() == "1\n"
+    expect numbers(ask("a", "CALC:PEAK?"))[0] > 2.0
+
+    [count, hertz, dbm] = numbers(ask("a", "CALC:SOUR MAX;CALC:PEAK?")) else panic("one peak")
+    expect count == 1.0 and hertz.is_near(1090e6, 0.1e6) and dbm.is_near(-30.0, 0.05)
+    expect numbers(ask("a", "CALC:MARK:MAX;X?")) == [hertz]
+    expect numbers(ask("a", "CALC:MARK:Y?")) == [dbm]
+
+    // The marker reads whichever levels are the source now, and the search goes on in its own.
+    lowest = numbers(ask("a", "HOLD:MIN?"))[((hertz - 1085e6) / 10e3).to_int_clamped(0, 1000)]
+    expect numbers(ask("a", "CALC:SOUR MIN;CALC:MARK:Y?")) == [lowest]
+    expect step("a", "NEXT") == not_a_number
+    expect ask("b", "CALC:SOUR?") == "SWE"
+  })
+}
+
+test "a search of a hold waits and fails as a fetch would, and isn't a fetch" with scenarios {
+  with_server(() => {
+    (search, found) = each(
+      ("CALC:MARK:MAX;X?", "100000000"),
+      ("CALC:MARK:X 99.6 MHz;CALC:MARK:MAX:RIGHT;:CALC:MARK:X?", "100000000"),
+      ("CALC:MARK:X 100 MHz;Y?", "-10"),
+      ("CALC:PEAK?", "1,100000000,-10"),
+    )
+    expect ask("a", "{single};{around_tone};SWE:TIME 0.5;COUN 5;CALC:SOUR AVER;INIT;{search}") == ""
+    expect [ask("a", ""), ask("a", "")] == ["", found]
+    expect ask("a", "HOLD:PRE?;TRAC:PRE?;*CLS") == "{not_a_number};{not_a_number}"
+
+    expect ask("a", "INIT;{search}") == ""
+    _ = ask("b", "ABOR")
+    expect ask("a", "") == not_a_number
+    expect next_error("a") == -230
   })
 }
 
@@ -800,6 +845,14 @@ test "the check takes two sweeps, and no script sees its attenuation" with scena
 
     if each(true, false) { close("a") } else { expect ask("a", "").contains("REAL") }
     expect ask("b", "POW:ATT?;ATT:AUTO?") == expected
+  })
+}
+
+test "the check ignores the count and the source" with scenarios {
+  with_server(() => {
+    expect ask("a", "{overdriven};SWE:TIME 0.7;COUN 1000;CALC:SOUR MIN;MEAS:DIST?") == ""
+    reply = ask("a", "")
+    expect reply.count("REAL") == 3 and reply.count("DISTORTION") == 2
   })
 }
 

@@ -31,9 +31,12 @@ pub fn split_statement(text: Str) -> Statement {
 // name that ends in 1, such as "MARKer1", may be written without it.
 pub fn is_keyword(word: Str, name: Str) -> Bool {
   long = name.trim_suffix("1")
-  short = long.bytes[..long.bytes.find_where(c => c is 'a'..='z') else long.size]
   given = if name.ends_with("1") { word.trim_suffix("1") } else { word }
-  given.equals_no_case_ascii(long) or given.bytes.equals_no_case_ascii(short)
+  given.equals_no_case_ascii(long) or given.equals_no_case_ascii(short_form(long))
+}
+
+pub fn short_form(name: Str) -> Str {
+  name[..name.bytes.find_where(c => c is 'a'..='z') else name.size]
 }
 
 // Whether the keywords spell a pattern such as "[SENSe]:FREQuency:CENTer", in which the names in

@@ -1,7 +1,7 @@
 // Carries out one connection's commands, and keeps what belongs to that connection alone.
 import cores
 import server/listener { Connection, EndReason }
-import ./commands { Action, Event, Query, Reading, Setting }
+import ./commands { Action, Event, Query, Reading, Setting, Source }
 import ./distortion_check
 import ./errors { ErrorQueue, Problem }
 import ./hold { Statistic }
@@ -24,6 +24,7 @@ pub type Session {
   byte_order: ByteOrder = :big_endian,
   fetched: Sweep? = none,       // the sweep behind the last trace that was sent
   fetched_hold: Sweep? = none,  // the first sweep of the last hold that was sent
+  source: Source = :sweep,
   criteria: Criteria = Criteria {},
   marker: Marker = Marker.off(),
 }
@@ -53,6 +54,7 @@ pub fn Session.perform(edit self, edit connection: Connection, action: Action) {
     :continuous(is_on) => state.change(instrument => instrument.set_continuous(is_on))
     :encoding(encoding) => @encoding = encoding
     :byte_order(order) => @byte_order = order
+    :source(source) => @source = source
     :marker(frequency) => @marker = Marker.at(frequency)
     :excursion(excursion) => @criteria.excursion = excursion
     :threshold(threshold) => @criteria.threshold = threshold
@@ -84,7 +86,7 @@ fn Session.handle(edit self, edit connection: Connection, event: Event) {
     :abort => state.change(instrument => instrument.abort())
     :highest_point => {
       @marker = Marker.off()  // If there's no trace, the last search's answer mustn't be read.
-      @marker = Marker.at_highest(@newest_trace(edit connection), @criteria)
+      @marker = Marker.at_highest(@source_trace(edit connection), @criteria)
     }
     :next_peak => @step_marker(edit connection, :next_highest)
     :left_peak => @step_marker(edit connection, :left)
@@ -128,6 +130,7 @@ fn Session.setting_text(self, setting: Setting) -> Text {
     :continuous => switch_text(instrument.is_continuous)
     :encoding => @encoding.keyword
     :byte_order => @byte_order.keyword
+    :source => scpi.short_form(@source.pattern)
     :marker_frequency => transfer.hertz_text(@marker.x())
     :excursion => decibels_text(@criteria.excursion)
     :threshold => decibels_text(@criteria.threshold)
@@ -150,7 +153,7 @@ fn Session.take_reading(edit self, edit connection: Connection, reading: Reading
     :hold_minimum => return @fetch_hold(edit connection, :minimum)
     :hold_average => return @fetch_hold(edit connection, :average)
     :hold_preamble => transfer.hold_preamble(@fetched_hold else fail Problem.no_trace)
-    :marker_level => decibels_text(@marker.y(@newest_trace(edit connection)))
+    :marker_level => decibels_text(@marker.y(@source_trace(edit connection)))
     :peaks => @list_peaks(edit connection)
     :distortion => @check_distortion(edit connection)
   }
@@ -187,7 +190,7 @@ fn Session.fetch_hold(edit self, edit connection: Connection, statistic: Statist
 fn Session.step_marker(edit self, edit connection: Connection, direction: Direction) {
   if not @marker.is_searching() {
     var placed = replace(edit @marker, Marker.off())  // It stays off if no search can begin.
-    placed.begin_search(@newest_trace(edit connection), @criteria)
+    placed.begin_search(@source_trace(edit connection), @criteria)
     @marker = placed
   }
 
@@ -195,7 +198,7 @@ fn Session.step_marker(edit self, edit connection: Connection, direction: Direct
 }
 
 fn Session.list_peaks(edit self, edit connection: Connection) -> Text {
-  newest = @newest_trace(edit connection)
+  newest = @source_trace(edit connection)
   points = peaks.highest_first(newest.levels, @criteria)
   transfer.counted_list(points.map(point => transfer.point_text(newest, point)))
 }
@@ -213,6 +216,11 @@ fn Session.check_distortion(edit self, edit connection: Connection) -> Text {
   shown = @record(first)
   findings = distortion_check.compare(shown, @record(second), @criteria)
   transfer.counted_list(findings.map(found => transfer.finding_text(shown, found)))
+}
+
+fn Session.source_trace(edit self, edit connection: Connection) -> Trace {
+  statistic = @source.statistic else return @newest_trace(edit connection)
+  holding.newest(edit @waiter, edit connection, @scene).trace(statistic)
 }
 
 fn Session.newest_trace(edit self, edit connection: Connection) -> Trace {
