@@ -1,12 +1,16 @@
 // Gets a hold for a script: it waits for the sweeps, and then works out their traces.
 import cores
+import tasks
 import server/listener { Connection, EndReason }
 import ./errors { Problem }
 import ./hold { Hold, Tally }
 import ./scene { Scene }
 import ./state
-import ./trace { Sweep }
+import ./trace { Sweep, Trace }
 import ./waiting { Waiter }
+
+// With the widest filters, one core would take twice the time that's allowed for a thousand sweeps.
+const sweeps_at_once = 4
 
 // If the hold is discarded before it's ready, this goes on to the next, if one is coming.
 pub fn newest(edit waiter: Waiter, edit connection: Connection, scene: Scene) -> Hold {
@@ -18,14 +22,25 @@ pub fn newest(edit waiter: Waiter, edit connection: Connection, scene: Scene) ->
 
 // Returns none if the hold is discarded meanwhile.
 fn work_out(edit waiter: Waiter, edit connection: Connection, scene: Scene, first: Sweep) -> Hold? {
+  waiter.check_connection(edit connection)
   var tally = Tally(first)
   while tally.remaining() > 0 {
+    // One sweep of a heavy scene can take seconds, and longer on a busy machine, so it's cut short.
+    traces = tasks.cancel_when(
+      () => record_next(scene, tally),
+      () => waiter.watch(() => state.current().has_discarded(first)),
+    )
     waiter.check_connection(edit connection)
-    sweep = hold.sweep_at(first, tally.added)
-    shown = cores.compute(() => trace.record(scene, sweep)) else fail EndReason.aborted
     if state.current().has_discarded(first) { return none }
-    tally.add(shown)
+    for shown in traces { tally.add(shown else fail EndReason.aborted) }
   }
 
   tally.finish()
+}
+
+// Returns the tally's next few traces, in order. Each is none if its work was canceled.
+fn record_next(scene: Scene, tally: Tally) -> List<Trace?> {
+  tasks.map_index(min(tally.remaining(), sweeps_at_once), i => {
+    cores.compute(() => trace.record(scene, hold.sweep_at(tally.first, tally.added + i)))
+  })
 }

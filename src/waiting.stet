@@ -1,4 +1,5 @@
 // Holds a connection's commands back until a sweep has had its time.
+import tasks
 import server/listener { Connection, EndReason }
 import ./instrument { Instrument, Wanted }
 import ./state
@@ -46,6 +47,18 @@ pub fn Waiter.check_connection(edit self, edit connection: Connection) {
   @pause(edit connection, 0s, () => false)
 }
 
+// Long work runs beside this, and is given up when it returns: once `is_over`, or when the next
+// `check_connection` is bound to fail.
+pub fn Waiter.watch(self, is_over: concurrent nonblocking fn() -> Bool) {
+  while not tasks.is_canceled() and not listener.is_draining() and @patience() > 0s {
+    if state.changed.wait_until(min(@patience(), 1s), is_over) { return }
+  }
+}
+
+fn Waiter.patience(self) -> Duration {
+  @closed_at.map(closed => closed + patience_after_close - Clock.monotonic()) else forever
+}
+
 // This returns within a second, so that a shutdown is noticed during a long sweep.
 fn Waiter.pause(
   edit self,
@@ -55,8 +68,7 @@ fn Waiter.pause(
 ) {
   connection.flush()
   if listener.is_draining() { fail EndReason.draining }
-  patience =
-    @closed_at.map(closed => closed + patience_after_close - Clock.monotonic()) else forever
+  patience = @patience()
   if patience <= 0s { fail EndReason.closed }
 
   if connection.wait_for(state.changed, min(min(time, patience), 1s), is_over) is :peer_closed {

@@ -1,0 +1,93 @@
+#!/usr/bin/env python3
+"""Checks the work on holds in the built server, since work takes no time in a simulation."""
+import json
+import os
+import socket
+import subprocess
+import time
+from contextlib import contextmanager
+
+PORT = int(os.environ["PORT"])
+SINGLE = "*RST;INIT:CONT OFF"
+
+# With 32 signals, each of these sweeps takes a second or more to work out.
+HEAVY = f"{SINGLE};SWE:POIN 10001;FREQ:STOP 5 MHz;BAND 3 MHz;POW:ATT 0;SWE:COUN 1000"
+
+
+@contextmanager
+def server(*options):
+    command = [os.environ["PROGRAM"], "--listen", f"127.0.0.1:{PORT}", *options]
+    process = subprocess.Popen(command, stdout=subprocess.PIPE)
+    try:
+        assert process.stdout.readline().startswith(b"listening")
+        yield
+    finally:
+        process.terminate()
+        assert process.wait(10) == 0
+
+
+@contextmanager
+def within(seconds):
+    began = time.monotonic()
+    yield
+    took = time.monotonic() - began
+    assert took < seconds, f"took {took:.2f} s"
+
+
+class Script:
+    def __init__(self):
+        self.stream = socket.create_connection(("127.0.0.1", PORT), timeout=60).makefile("rwb")
+
+    def send(self, line):
+        self.stream.write(line.encode() + b"\n")
+        self.stream.flush()
+
+    def read(self):
+        return self.stream.readline().decode().strip()
+
+    def ask(self, line):
+        self.send(line)
+        return self.read()
+
+
+def time_for(sweeps, script):
+    """Two seconds, or on a slow or busy machine, twice what fetching the sweeps would take."""
+    began = time.monotonic()
+    script.ask(";".join(["TRAC?"] * 50))
+    return max(2, 2 * (time.monotonic() - began) * sweeps / 50)
+
+
+with server():
+    script = Script()
+    script.ask(f"{SINGLE};SWE:COUN 1000;CALC:SOUR AVER;INIT;*OPC?")
+    with within(time_for(1000, script)):
+        assert script.ask("CALC:MARK:MAX;X?") in ("99000000", "102000000")
+
+with open("scene.json", "w") as file:
+    json.dump({"signals": [{"hertz": 1_000_000 + 10_007 * i, "dbm": 10} for i in range(32)]}, file)
+
+with server("--scene", "scene.json"):
+    script, other = Script(), Script()
+
+    def begin_heavy_work(mode):
+        script.send(f"{HEAVY};INIT:CONT {mode};INIT;HOLD:MAX?;PRE?")
+        time.sleep(1.5)
+        with within(2):
+            assert other.ask("SWE:COUN:CURR?") == "1000"
+
+    # A discarded hold is given up for the next.
+    begin_heavy_work("ON")
+    with within(5):
+        other.send("SWE:POIN 101;COUN 2")
+        levels, preamble = script.read().split(";")
+    assert levels.count(",") == 100 and preamble.endswith(",2")
+
+    # Or it fails, if no other is coming.
+    begin_heavy_work("OFF")
+    with within(5):
+        other.send("POW:ATT 1")
+        assert script.read() == "9.91E37;9.91E37"
+    assert script.ask("SYST:ERR?").startswith("-230")
+
+    # The server is shut down in the middle of this.
+    begin_heavy_work("OFF")
