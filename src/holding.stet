@@ -4,6 +4,7 @@ import tasks
 import server/listener { Connection, EndReason }
 import ./errors { Problem }
 import ./hold { Hold, Tally }
+import ./hold_cache { Holds }
 import ./scene { Scene }
 import ./state
 import ./trace { Sweep, Trace }
@@ -13,11 +14,33 @@ import ./waiting { Waiter }
 const sweeps_at_once = 4
 
 // If the hold is discarded before it's ready, this goes on to the next, if one is coming.
-pub fn newest(edit waiter: Waiter, edit connection: Connection, scene: Scene) -> Hold {
+pub fn newest(edit waiter: Waiter, edit connection: Connection, scene: Scene) -> Frozen<Hold> {
   loop {
     first = waiter.wait_for(edit connection, :hold) else fail Problem.no_trace
-    if work_out(edit waiter, edit connection, scene, first) is some(held) { return held }
+    if find_or_work_out(edit waiter, edit connection, scene, first) is some(held) { return held }
   }
+}
+
+// Waits if another script is at work on the hold. Returns none if it's discarded meanwhile.
+fn find_or_work_out(
+  edit waiter: Waiter,
+  edit connection: Connection,
+  scene: Scene,
+  first: Sweep,
+) -> Frozen<Hold>? {
+  connection.flush()  // A script that isn't reading mustn't get stuck while it has the turn.
+  while not state.current().has_discarded(first) {
+    if Holds.find(first) is some(held) { return held }
+    if Holds.take_turn(first) is some(_turn) {
+      held = Frozen.of(try work_out(edit waiter, edit connection, scene, first))
+      Holds.keep(held)
+      return held
+    }
+
+    waiter.pause(edit connection, forever, () => not Holds.is_taken(first))
+  }
+
+  none
 }
 
 // Returns none if the hold is discarded meanwhile.

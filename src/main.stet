@@ -7,6 +7,7 @@ import net
 import settings
 import tasks
 import server/listener
+import ./hold_cache { HoldCache, Holds }
 import ./scene { Scene }
 import ./state { Shared }
 import ./talk
@@ -25,7 +26,7 @@ fn main() {
     scene.built_in
   }
 
-  with Shared = state.new() {
+  with Shared = state.new(), Holds = HoldCache() {
     has_listened = listener.serve(
       address.host,
       address.port,

@@ -597,6 +597,21 @@ test "each preamble goes by its own script's fetches of its own kind" with scena
   })
 }
 
+test "scripts that want one hold all get it, though one of them leaves" with scenarios {
+  with_server(() => {
+    _ = ask("a", "{single};{around_tone};SWE:COUN 9")
+    _ = write_bytes("leaver", "INIT;{all_holds}\n", 10ms)
+    replies = simulate(only: [], () => tasks.map_index(3, i => {
+      if i == 0 { close("leaver") }
+      ask("client-{i}", all_holds)
+    }))
+
+    expect replies.all(reply => reply == replies[0]) and replies[0].count(",") == 300
+    expect ask("a", all_holds) == replies[0]
+    expect ask("a", "INIT;{all_holds}") != replies[0]
+  })
+}
+
 test "scripts that fight over the settings each get a hold that fits its preamble" with scenarios {
   with_server(() => {
     _ = ask("a", "{around_tone};BAND 10 kHz;SWE:COUN 2;INIT:CONT {each("ON", "OFF")}")

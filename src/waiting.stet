@@ -60,7 +60,7 @@ fn Waiter.patience(self) -> Duration {
 }
 
 // This returns within a second, so that a shutdown is noticed during a long sweep.
-fn Waiter.pause(
+pub fn Waiter.pause(
   edit self,
   edit connection: Connection,
   time: Duration,

@@ -3,6 +3,7 @@
 import json
 import os
 import socket
+import struct
 import subprocess
 import time
 from contextlib import contextmanager
@@ -36,7 +37,8 @@ def within(seconds):
 
 class Script:
     def __init__(self):
-        self.stream = socket.create_connection(("127.0.0.1", PORT), timeout=60).makefile("rwb")
+        self.socket = socket.create_connection(("127.0.0.1", PORT), timeout=60)
+        self.stream = self.socket.makefile("rwb")
 
     def send(self, line):
         self.stream.write(line.encode() + b"\n")
@@ -48,6 +50,12 @@ class Script:
     def ask(self, line):
         self.send(line)
         return self.read()
+
+    def vanish(self):
+        """Resets the connection."""
+        self.socket.setsockopt(socket.SOL_SOCKET, socket.SO_LINGER, struct.pack("ii", 1, 0))
+        self.stream.close()
+        self.socket.close()
 
 
 def time_for(sweeps, script):
@@ -62,6 +70,25 @@ with server():
     script.ask(f"{SINGLE};SWE:COUN 1000;CALC:SOUR AVER;INIT;*OPC?")
     with within(time_for(1000, script)):
         assert script.ask("CALC:MARK:MAX;X?") in ("99000000", "102000000")
+
+    # No way of reading it again redoes the work, not even on a new connection.
+    with within(1):
+        assert len({script.ask("CALC:MARK:Y?") for _ in range(100)}) == 1
+    with within(2):
+        for _ in range(10):
+            Script().ask("HOLD:MAX?;MIN?;AVER?;CALC:SOUR MIN;CALC:PEAK?")
+
+    # Scripts that want one hold share the work, and it goes on if the one that began it has gone.
+    crowd = [Script() for _ in range(40)]
+    script.ask("INIT;*OPC?")
+    with within(time_for(1000, script)):
+        script.send("HOLD:AVER?")
+        time.sleep(0.05)
+        for member in crowd:
+            member.send("HOLD:AVER?")
+        script.vanish()
+        [levels] = {member.read() for member in crowd}
+    assert levels.count(",") == 1000
 
 with open("scene.json", "w") as file:
     json.dump({"signals": [{"hertz": 1_000_000 + 10_007 * i, "dbm": 10} for i in range(32)]}, file)
