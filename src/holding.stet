@@ -15,6 +15,8 @@ const sweeps_at_once = 4
 
 // If the hold is discarded before it's ready, this goes on to the next, if one is coming.
 pub fn newest(edit waiter: Waiter, edit connection: Connection, scene: Scene) -> Frozen<Hold> {
+  // A hold that's ready takes no wait, and one line can search it hundreds of times.
+  if not tasks.yield_now() { fail EndReason.aborted }
   loop {
     first = waiter.wait_for(edit connection, :hold) else fail Problem.no_trace
     if find_or_work_out(edit waiter, edit connection, scene, first) is some(held) { return held }
