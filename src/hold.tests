@@ -1,5 +1,6 @@
 import ./crowds { Crowd }
 import ./helpers { setup_with }
+import ./scene { Scene }
 import ./slow_model
 
 fn hold_of(traces: [Trace]) -> Hold {

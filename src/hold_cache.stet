@@ -4,22 +4,19 @@ import ./hold { Hold }
 import ./state
 import ./trace { Sweep }
 
-pub shared port Holds = HoldCache { find, keep, is_taken, take_turn, end_turn }
+pub shared port Holds = HoldCache { last_kept, keep, is_taken, take_turn, end_turn }
 
 // A hold depends on nothing but its first sweep and the scene, which never changes.
-pub type HoldCache { newest: Frozen<Hold>? = none, taken: List<Sweep> = [] }
+pub type HoldCache { kept: Frozen<Hold>? = none, taken: List<Sweep> = [] }
 
 // The right to work on a hold. However a script's work ends, another can then take over.
 pub unique type Turn { first: Sweep } cleanup Holds.end_turn(first)
 
 pub fn HoldCache.new() -> HoldCache { HoldCache {} }
 
-pub fn HoldCache.find(self, first: Sweep) -> Frozen<Hold>? {
-  held = try @newest
-  if held.first == first { held } else { none }
-}
+pub fn HoldCache.last_kept(self) -> Frozen<Hold>? { @kept }
 
-pub fn HoldCache.keep(edit self, take held: Frozen<Hold>) { @newest = held }
+pub fn HoldCache.keep(edit self, take held: Frozen<Hold>) { @kept = held }
 
 pub fn HoldCache.is_taken(self, first: Sweep) -> Bool { @taken.has(first) }
 

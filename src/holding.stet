@@ -5,6 +5,7 @@ import server/listener { Connection, EndReason }
 import ./errors { Problem }
 import ./hold { Hold, Tally }
 import ./hold_cache { Holds }
+import ./instrument { Instrument }
 import ./scene { Scene }
 import ./state
 import ./trace { Sweep, Trace }
@@ -15,6 +16,10 @@ const sweeps_at_once = 4
 
 // If the hold is discarded before it's ready, this goes on to the next, if one is coming.
 pub fn newest(edit waiter: Waiter, edit connection: Connection, scene: Scene) -> Frozen<Hold> {
+  claim if succeeds {
+    Instrument.progress(_, :hold) returned :complete(result.first)
+  }
+
   // A hold that's ready takes no wait, and one line can search it hundreds of times.
   if not tasks.yield_now() { fail EndReason.aborted }
   loop {
@@ -30,9 +35,11 @@ fn find_or_work_out(
   scene: Scene,
   first: Sweep,
 ) -> Frozen<Hold>? {
+  claim if succeeds and result is some(held) { held.first == first }
+
   connection.flush()  // A script that isn't reading mustn't get stuck while it has the turn.
   while not state.current().has_discarded(first) {
-    if Holds.find(first) is some(held) { return held }
+    if Holds.last_kept() is some(held) and held.first == first { return held }
     if Holds.take_turn(first) is some(_turn) {
       held = Frozen.of(try work_out(edit waiter, edit connection, scene, first))
       Holds.keep(held)
@@ -47,6 +54,8 @@ fn find_or_work_out(
 
 // Returns none if the hold is discarded meanwhile.
 fn work_out(edit waiter: Waiter, edit connection: Connection, scene: Scene, first: Sweep) -> Hold? {
+  claim if succeeds and result is some(held) { held.first == first }
+
   waiter.check_connection(edit connection)
   var tally = Tally(first)
   while tally.remaining() > 0 {
@@ -57,6 +66,8 @@ fn work_out(edit waiter: Waiter, edit connection: Connection, scene: Scene, firs
     )
     waiter.check_connection(edit connection)
     if state.current().has_discarded(first) { return none }
+
+    // allow(slow-guard): `add` checks that each is the next sweep, which only looks up a filter.
     for shown in traces { tally.add(shown else fail EndReason.aborted) }
   }
 

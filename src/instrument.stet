@@ -56,6 +56,12 @@ pub fn Instrument.progress(self, wanted: Wanted) -> Progress {
     result is :complete(_)
   }
 
+  // While sweeps are continuous, none has ended since the last of them.
+  claim if @is_continuous and result is :complete(sweep) {
+    @now.micros() - sweep.started.micros()
+      < micros_for(wanted, @setup) + @setup.sweep_time().micros()
+  }
+
   // In single mode, the hold is the run itself, however long ago it ended.
   claim if wanted is :hold and not @is_continuous and result is :complete(sweep) {
     @run_started == sweep.started
@@ -85,7 +91,14 @@ pub fn Instrument.has_discarded(self, sweep: Sweep) -> Bool {
 }
 
 // How many sweeps have finished since the run began, up to the count.
-pub fn Instrument.current_count(self) -> Int { min(@finished_sweeps(), @setup.count) }
+pub fn Instrument.current_count(self) -> Int {
+  // A script that polls this finds a trace ready once it's above 0, and the hold once it's the
+  // count.
+  claim (result > 0) == (@progress(:sweep) is :complete(_))
+  claim (result == @setup.count) == (@progress(:hold) is :complete(_))
+
+  min(@finished_sweeps(), @setup.count)
+}
 
 fn Instrument.finished_sweeps(self) -> Int {
   first = @run_started else return 0

@@ -4,7 +4,7 @@ import server/listener { Connection, EndReason }
 import ./commands { Action, Event, Query, Reading, Setting, Source }
 import ./distortion_check
 import ./errors { ErrorQueue, Problem }
-import ./hold { Statistic }
+import ./hold { Hold, Statistic }
 import ./holding
 import ./instrument { Instrument }
 import ./marker { Marker }
@@ -176,12 +176,29 @@ fn Session.fetch(edit self, edit connection: Connection) -> List<u8> {
     @fetched == old @fetched
   }
 
+  claim @fetched_hold == old @fetched_hold
+
   newest = @newest_trace(edit connection)
   @fetched = newest.sweep
   transfer.encode(newest.levels, @encoding, @byte_order)
 }
 
 fn Session.fetch_hold(edit self, edit connection: Connection, statistic: Statistic) -> List<u8> {
+  // The reply is all from one hold that the instrument had completed, and that's the hold which its
+  // preamble will describe.
+  claim if succeeds {
+    @fetched_hold is some(first)
+      and Instrument.progress(_, :hold) returned :complete(first)
+      and any sent: Hold {
+        sent.first == first
+          and result == transfer.encode(sent.trace(statistic).levels, @encoding, @byte_order)
+      }
+  } else {
+    @fetched_hold == old @fetched_hold
+  }
+
+  claim @fetched == old @fetched
+
   held = holding.newest(edit @waiter, edit connection, @scene)
   @fetched_hold = held.first
   transfer.encode(held.trace(statistic).levels, @encoding, @byte_order)
