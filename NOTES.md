@@ -1,8 +1,7 @@
 # Notes
 
 ## Open questions
-- **Should `ABOR` discard a single run that has already finished?** It doesn't, just as it leaves a finished sweep. It only gives up a run that's under way, along with the sweeps that the run has made.
-- **Which levels should `CALC:MARK:Y?` read if the source changes during a search?** It reads the new source, while the steps keep to the old levels. So a script can find peaks in the maximum, and read the average at each.
+- **Should a finished single run outlive a reference level that moves the automatic attenuation?** It doesn't. That's a change of attenuation, which is in both preambles and shows in the levels, so it discards as any other change does. A run that's under way has to begin again, by rules 3 and 8, but a finished one could be kept, with its old attenuation. It matters, since after `*RST` even `DISP:TRAC:Y:RLEV -10` moves the attenuation, from 20 to 10 dB. For now, a script keeps its sweeps by fixing the attenuation before the run.
 
 ## Rules that must always hold
 1. A setting that I fixed stays as I set it, until someone sets it again, puts it back on automatic or resets the instrument.
@@ -14,6 +13,8 @@
 7. Noise apart, and with the same settings, adding a signal never lowers a point by more than 0.05 dB.
 8. A hold comes from exactly its count of consecutive complete sweeps under one set of settings, with none skipped or counted twice, whatever other scripts do meanwhile.
 9. At every point of one hold, the minimum ≤ the average ≤ the maximum. With a count of 1, all three equal the trace.
+10. When `CALC:MARK:SET:RLEV` succeeds, the reference level reads back as the marker's level. When it fails, nothing changes but the error queue.
+11. Setting the reference level, in either way, never moves a marker or ends a search.
 
 ## Other rules
 - All connections share the settings and the sweep. Each has its own error queue, data format, preambles, source, marker, excursion and threshold. `*RST` resets what's shared and the sender's own, apart from its errors.
@@ -21,8 +22,9 @@
 - Center and span, and start and stop, are two views of one setting. Setting one of a pair keeps the other, or is refused with -221. So to move up the band, set the stop first.
 - A sweep may hang over either end of the band, since moving the center never narrows the span.
 - A single run is as many sweeps as the count, back to back. The hold is the finished run, or that many of the newest sweeps while they're continuous. Whatever discards the trace discards the hold.
-- Any change to the settings, the count among them, discards the trace, and restarts an unfinished run from its first sweep. After a single run has ended, a change leaves nothing to fetch (-230) until `INIT`. Repeating a setting changes nothing.
-- `INIT`, and switching `INIT:CONT` either way, discard the trace and begin a run. `ABOR` gives up all of an unfinished single run, leaving nothing to fetch, and restarts a continuous one.
+- Moving the reference level costs no script its sweeps, so long as the attenuation stays as it is. A finished trace or hold keeps its levels and preamble, a run that's under way goes on, and work on a hold isn't stopped or done again. It never begins a run where none is under way.
+- Any other change to the settings, such as the count, or an automatic attenuation that follows the reference level to a new value, discards the trace, and restarts an unfinished run from its first sweep. After a single run has ended, a change leaves nothing to fetch (-230) until `INIT`. Repeating a setting changes nothing.
+- `INIT`, and switching `INIT:CONT` either way, discard the trace and begin a run. `ABOR` gives up all of an unfinished single run, leaving nothing to fetch, and restarts a continuous one. It leaves a single run that has finished.
 - A hold's maximum and minimum are exactly those of its sweeps' traces, noise included. Its average is the mean of their milliwatts, to 0.002 dB.
 - While sweeps are continuous, each command takes the hold that's newest when it begins. So two fetches may be of different holds, which `HOLD:PRE?` shows.
 - Only `HOLD:MAX?`, `HOLD:MIN?` and `HOLD:AVER?` change what `HOLD:PRE?` describes, and only `TRAC?` changes `TRAC:PRE?`. A search changes neither.
@@ -30,7 +32,8 @@
 - With the built-in signals, a hold of 1000 sweeps of 1001 points is ready within two seconds of the last one's end, however long the instrument has been sweeping. Once a finished single run's hold has been read, no script's reading of it redoes the work.
 - With a heavy scene, a hold may take as long as fetching its sweeps one by one, and other scripts are answered meanwhile. That work stops within a few seconds if the hold is discarded, and the command then waits for the next hold or fails with -230. A shutdown stops it too.
 - A search keeps the levels, excursion and threshold with which it began, until `CALC:MARK:MAX`, `CALC:MARK:X` or `*RST`. So a script can zoom in on each peak between steps. After `CALC:MARK:X`, the first step begins a search from there. If the marker is on a peak's top, which reaches as far as the trace stays within the excursion of the peak, that peak counts as visited. So a step can't be used to snap onto the peak under the marker.
-- `CALC:MARK:Y?` reads the newest levels, and not those with which a search began. So while sweeps are continuous, a drifting or pulsed signal that a search found may have gone.
+- `CALC:MARK:Y?` reads the newest levels, and not those with which a search began. So while sweeps are continuous, a drifting or pulsed signal that a search found may have gone. If the source changes during a search, it reads the new source, while the steps keep to the old levels.
+- `CALC:MARK:SET:RLEV` waits and fails as `CALC:MARK:Y?` would, and then acts as if the script had sent that level as the reference level. So one that's outside -130 to 20 dBm is refused with -222, and an automatic attenuation follows it.
 - The first and last points of a trace are never peaks. A pulsed signal can show as several peaks, or be missed by a fast sweep, as on a bench instrument. A search visits each of those peaks.
 - Noise apart, a point is within 0.05 dB of the greatest total of signals and products that the filter passes at any one tuning in its slice, calibrated or not. So signals that the filter tells apart aren't added together. Markers, peak lists and the distortion check use these levels.
 - The mixer's products count toward that total even for a lone signal. So one that's within a few filter widths of 0 Hz, or that drifts far during one point, can read high where its own harmonics overlap it or each other.
