@@ -13,6 +13,7 @@ const max_held_output = 64 << 10
 pub const options: listener.Options = listener.Options {
   idle_timeout: 1h,
   evict_when_full: :any_idle,
+  queues_new_callers: false,  // One script's long line mustn't keep a new script waiting.
   shutdown_timeout: 4s,
   files_per_connection: 0,
   memory_per_connection: 1 << 20,

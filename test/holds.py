@@ -91,13 +91,16 @@ with server():
     assert levels.count(",") == 1000
 
     # A steady slope is the slowest shape to search. A line full of searches mustn't block others.
-    script, other = Script(), Script()
-    script.ask(f"{SINGLE};SWE:POIN 10001;FREQ:CENT 97 MHz;SPAN 1 MHz;BAND 3 MHz;INIT;HOLD:MAX?")
-    script.send("CALC:SOUR MAX" + ";PEAK?" * 200)
-    time.sleep(0.05)
-    with within(1):
-        other.ask("*IDN?")
-    assert script.read() == ";".join(["0"] * 200)
+    # That includes a new script, even once the server has been busy for several seconds.
+    slope = f"{SINGLE};SWE:POIN 10001;FREQ:CENT 97 MHz;SPAN 1 MHz;BAND 3 MHz"
+    for _ in range(3):
+        script, other = Script(), Script()
+        script.ask(f"{slope};INIT;HOLD:MAX?")
+        script.send("CALC:SOUR MAX" + ";PEAK?" * 200)
+        time.sleep(0.05)
+        with within(1):
+            other.ask("*IDN?")
+        assert script.read() == ";".join(["0"] * 200)
 
 with open("scene.json", "w") as file:
     json.dump({"signals": [{"hertz": 1_000_000 + 10_007 * i, "dbm": 10} for i in range(32)]}, file)
