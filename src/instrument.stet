@@ -16,6 +16,8 @@ pub type Instrument {
   // When the run of sweeps began, whether it's single or continuous. It's none if there's no sweep
   // under this setup, either finished or under way.
   run_started: Duration? = 0s,
+
+  // When the setup last changed, apart from a reference level that left the attenuation alone.
   setup_changed: ProofOnly<Duration> = proof_only(0s),
 }
   claim 0s <= @setup_changed <= @now
@@ -23,7 +25,8 @@ pub type Instrument {
 
   claim every pub method {
     @now >= old @now
-      and @setup_changed == if @setup == old @setup { old @setup_changed } else { @now }
+      and @setup_changed
+        == if @setup.can_keep_sweeps_of(old @setup) { old @setup_changed } else { @now }
   }
   claim every pub method except [apply, reset] { @setup == old @setup }
 
@@ -43,9 +46,9 @@ pub fn Instrument.advance_to(edit self, now: Duration) {
 // Returns the newest complete sweep, or the first sweep of the newest complete hold, or else when
 // there will be one.
 pub fn Instrument.progress(self, wanted: Wanted) -> Progress {
-  // Each sweep has run to its end, and no setting has changed since the first began.
+  // Each sweep has run to its end, and no setting that shapes it has changed since the first began.
   claim if result is :complete(sweep) {
-    sweep.setup == @setup
+    sweep.setup == @setup.for_sweep()
       and sweep.started >= @setup_changed
       and @now.micros() - sweep.started.micros() >= micros_for(wanted, sweep.setup)
   }
@@ -76,7 +79,7 @@ pub fn Instrument.progress(self, wanted: Wanted) -> Progress {
   sweep_time = @setup.sweep_time()
   finished = @finished_sweeps()
   if finished < needed { return :sweeping(first + sweep_time * needed) }
-  :complete(Sweep { setup: @setup, started: first + sweep_time * (finished - needed) })
+  :complete(Sweep { setup: @setup.for_sweep(), started: first + sweep_time * (finished - needed) })
 }
 
 spec fn micros_for(wanted: Wanted, setup: Setup) -> Int {
@@ -108,7 +111,8 @@ fn Instrument.finished_sweeps(self) -> Int {
 
 fn Instrument.is_sweeping(self) -> Bool { @is_continuous or @progress(:hold) is :sweeping(_) }
 
-// A change discards the trace, and a run that's under way begins again.
+// A change discards the trace, and a run that's under way begins again. The reference level is the
+// exception, unless it moves the attenuation.
 pub fn Instrument.apply(edit self, change: Change) fails Problem {
   claim if succeeds { has_taken_effect(change, old @setup, @setup) }
   claim keeps_what_was_fixed(change, old @setup, @setup)
@@ -120,15 +124,16 @@ pub fn Instrument.apply(edit self, change: Change) fails Problem {
 
   var changed = @setup
   changed.apply(change)
-  if changed == @setup { return }
+  if not changed.can_keep_sweeps_of(@setup) {
+    @run_started = if @is_sweeping() { @now } else { none }
+    @setup_changed = proof_only(@now)
+  }
 
-  @run_started = if @is_sweeping() { @now } else { none }
   @setup = changed
-  @setup_changed = proof_only(@now)
 }
 
 pub fn Instrument.reset(edit self) {
-  if @setup != Setup() { @setup_changed = proof_only(@now) }
+  if not Setup().can_keep_sweeps_of(@setup) { @setup_changed = proof_only(@now) }
   @setup = Setup()
   @is_continuous = true
   @run_started = @now

@@ -1,9 +1,13 @@
+import ./hardware { Decibels }
+
 type Ticks = Int where 1 <= it <= 5
 
 type Step =
   | wait(Ticks)
   | sweep_time(Ticks)
   | attenuation(Ticks)
+  | automatic_attenuation
+  | reference_level(Ticks)
   | count(Ticks)
   | continuous(Bool)
   | initiate
@@ -11,7 +15,28 @@ type Step =
   | reset
 
 // A sweep as hardware makes it: for each millisecond, its time and the settings then in force.
-type Samples = List<(Int, Setup)>
+type Samples = List<(Int, InForce)>
+
+// Every setting that the hardware goes by.
+data InForce {
+  edges: (Int, Int),
+  points: Int,
+  count: Int,
+  width: Int,
+  sweep_time: Duration,
+  attenuation: Int,
+}
+
+fn in_force(setup: Setup) -> InForce {
+  InForce {
+    edges: (setup.start(), setup.stop()),
+    points: setup.points,
+    count: setup.count,
+    width: setup.filter().width,
+    sweep_time: setup.sweep_time(),
+    attenuation: setup.attenuation(),
+  }
+}
 
 type Model {
   setup: Setup = Setup(),
@@ -22,7 +47,7 @@ type Model {
 }
 
 fn Model.tick(edit self) {
-  if edit @under_way is some(samples) { samples.push((@now, @setup)) }
+  if edit @under_way is some(samples) { samples.push((@now, in_force(@setup))) }
   @now += 1
   if @under_way is some(samples) and samples.size == @setup.sweep_time().ms() {
     @finished.push(samples)
@@ -39,6 +64,7 @@ fn Model.change(edit self, change: Change) {
   before = @setup
   @setup.apply(change)
   if @setup == before { return }
+  if change is :reference_level(_) and in_force(@setup) == in_force(before) { return }
   @finished = []
   if @under_way is not none { @restart() }
 }
@@ -56,6 +82,16 @@ fn take_step(edit instrument: Instrument, edit model: Model, step: Step) {
     :attenuation(amount) => {
       instrument.apply(:attenuation(amount))
       model.change(:attenuation(amount))
+    }
+    :automatic_attenuation => {
+      instrument.apply(:automatic(:attenuation))
+      model.change(:automatic(:attenuation))
+    }
+    :reference_level(ticks) => {
+      // On automatic, these levels get 20, 15, 15, 10 and 10 dB.
+      level = Decibels.units(-2000 * ticks)
+      instrument.apply(:reference_level(level))
+      model.change(:reference_level(level))
     }
     :count(count) => {
       instrument.apply(:count(count))
@@ -87,7 +123,7 @@ fn expect_progress(progress: Progress, model: Model, needed: Int) {
   match progress {
     :complete(first) => {
       expect model.finished.last_items(needed).flatten()
-        == List.filled_by(needed * length, i => (first.started.ms() + i, first.setup))
+        == List.filled_by(needed * length, i => (first.started.ms() + i, in_force(first.setup)))
     }
     :sweeping(until) => {
       expect model.finished.size < needed

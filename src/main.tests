@@ -832,6 +832,87 @@ test "a search of a hold waits and fails as a fetch would, and isn't a fetch" wi
   })
 }
 
+// ## The reference level
+
+const three_tones = "FREQ:CENT 100 MHz;SPAN 10 MHz"
+
+test "a finished run outlives the reference level, which begins no other" with scenarios {
+  with_server(() => {
+    fetch = each("TRAC?;TRAC:PRE?", "HOLD:AVER?;PRE?", "CALC:PEAK?")
+    before = ask("a", "{single};{three_tones};POW:ATT 25;INIT;{fetch}")
+    expect ask("a", "DISP:TRAC:Y:RLEV -10;RLEV?") == "-10"
+    expect ask("a", fetch) == before and ask("b", fetch) == before
+    expect next_error("a") == 0
+
+    expect ask("a", "SWE:POIN 101;TRAC?") == not_a_number
+    expect ask("a", "DISP:TRAC:Y:RLEV -5;TRAC?") == not_a_number
+    expect [next_error("a"), next_error("a"), next_error("a")] == [-230, -230, 0]
+  })
+}
+
+test "a single run goes on while another script moves the reference level" with scenarios {
+  with_server(() => {
+    // The attenuation is automatic, and is 10 dB at both levels.
+    line = "{single};DISP:TRAC:Y:RLEV -30;SWE:TIME 0.4;SWE:COUN 5;INIT;*OPC?\n"
+    start = Clock.monotonic()
+    expect write_bytes("a", line, 1s).bytes().is_empty()
+    expect write_bytes("b", "DISP:TRAC:Y:RLEV -40;SWE:COUN:CURR?\n", 10ms).bytes() == "2\n"
+    wait(start + 1980ms - Clock.monotonic())
+    expect write_bytes("a", "", 10ms).bytes().is_empty()
+    expect write_bytes("a", "", 40ms).bytes() == "1\n"
+  })
+}
+
+test "continuous sweeps go on after the reference level, and not after the attenuation"
+    with scenarios {
+  with_server(() => {
+    line = "{single};POW:ATT 20;SWE:TIME 0.1;SWE:COUN 10;INIT:CONT ON;HOLD:MAX?\n"
+    expect write_bytes("a", line, 950ms).bytes().is_empty()
+    expect write_bytes("a", "", 100ms).bytes().ends_with("\n")
+    expect ask("a", "DISP:TRAC:Y:RLEV 5;SWE:COUN:CURR?") == "10"
+    expect numbers(write_bytes("a", "HOLD:MAX?\n", 10ms).bytes().utf8_lossy().trim()).size == 1001
+    expect ask("a", "POW:ATT 30;SWE:COUN:CURR?") == "0"
+  })
+}
+
+test "a reference level that moves the attenuation is a change of attenuation" with scenarios {
+  with_server(() => {
+    _ = ask("a", "{single};{three_tones};SWE:TIME 10;COUN 3;INIT")
+    wait(25s)
+    expect ask("b", "DISP:TRAC:Y:RLEV 1.666;POW:ATT?;SWE:COUN:CURR?") == "25;2"
+    expect ask("b", "DISP:TRAC:Y:RLEV 1.667;POW:ATT?;SWE:COUN:CURR?") == "30;0"
+    wait(30s)
+    expect numbers(ask("a", "HOLD:MAX?")).size == 1001
+    expect numbers(ask("a", "HOLD:PRE?"))[5] == 30.0
+
+    // Going back to the old attenuation doesn't bring the run back.
+    expect ask("b", "DISP:TRAC:Y:RLEV 0;RLEV 1.667;TRAC?") == not_a_number
+    expect next_error("b") == -230
+  })
+}
+
+test "fixing the attenuation where it is still discards, as does handing it back" with scenarios {
+  with_server(() => {
+    for change in ["POW:ATT:AUTO OFF", "POW:ATT:AUTO ON", "POW:ATT 20"] {
+      expect ask("a", "INIT:CONT OFF;INIT;*WAI;{change};POW:ATT?;TRAC?") == "20;{not_a_number}"
+    }
+  })
+}
+
+test "scripts that fight over the reference level all get the one hold" with scenarios {
+  with_server(() => {
+    _ = ask("a", "{single};{around_tone};POW:ATT 25;SWE:COUN 4")
+    _ = write_bytes("a", "INIT\n", 1ms)
+    replies = simulate(only: [], () => tasks.map_index(3, i => {
+      wait(i * 60ms)  // The run takes 100 ms.
+      ask("client-{i}", "DISP:TRAC:Y:RLEV {i + 1};HOLD:AVER?;PRE?;DISP:TRAC:Y:RLEV -{i + 1}")
+    }))
+
+    expect replies[0].ends_with(",4")
+    expect replies.all(reply => reply == ask("a", "HOLD:AVER?;PRE?"))
+  })
+}
+
 // ## The distortion check
 
 test "the check says which peaks are the instrument's own" with scenarios {

@@ -134,6 +134,18 @@ pub proof fn automatic_settings_keep_calibration(setup: Setup) {
   claim if setup.is_automatic(:sweep_time) { is_too_fast(setup.span, setup.filter(), 4000s) }
 }
 
+// The reference level only reaches a sweep by way of an automatic attenuation. So a sweep keeps the
+// attenuation and not the level, and is still the same sweep, to every script, once that has moved.
+pub fn Setup.for_sweep(self) -> Setup {
+  Setup { ..self, reference_level: 0, fixed_attenuation: @attenuation() }
+}
+
+// Whether at most the reference level differs, and the attenuation hasn't followed it.
+pub fn Setup.can_keep_sweeps_of(self, earlier: Setup) -> Bool {
+  self == Setup { ..earlier, reference_level: @reference_level }
+    and @attenuation() == earlier.attenuation()
+}
+
 pub fn Setup.apply(edit self, change: Change) fails Problem {
   claim if succeeds { has_taken_effect(change, old self, self) }
   claim keeps_what_was_fixed(change, old self, self)

@@ -1,7 +1,9 @@
 #!/usr/bin/env python3
 """Checks the work on holds in the built server, since work takes no time in a simulation."""
+import itertools
 import json
 import os
+import select
 import socket
 import struct
 import subprocess
@@ -89,6 +91,22 @@ with server():
         script.vanish()
         [levels] = {member.read() for member in crowd}
     assert levels.count(",") == 1000
+
+    # Moving the reference level doesn't stop the work on a hold, or have it done again.
+    script, other = Script(), Script()
+    script.ask("POW:ATT 20;INIT;*OPC?")
+    deadline = time_for(1000, script) + time.monotonic()
+    script.send("HOLD:AVER?")
+    for level in itertools.cycle(range(-100, 0)):
+        assert time.monotonic() < deadline
+        other.ask(f"DISP:TRAC:Y:RLEV {level};RLEV?")
+        if select.select([script.socket], [], [], 0.01)[0]:
+            break
+    levels = script.read()
+    assert levels.count(",") == 1000
+    with within(2):
+        for level in range(-50, 0):
+            assert other.ask(f"DISP:TRAC:Y:RLEV {level};HOLD:AVER?") == levels
 
     # A steady slope is the slowest shape to search. A line full of searches mustn't block others.
     # That includes a new script, even once the server has been busy for several seconds.
