@@ -77,16 +77,17 @@ pub table Reading    | pattern: Str {
 }
 
 // An event takes no value, and can't be queried.
-pub table Event | pattern: Str {
-  clear_errors  | "*CLS"
-  reset         | "*RST"
-  wait          | "*WAI"
-  initiate      | "INITiate:[IMMediate]"
-  abort         | "ABORt"
-  highest_point | "CALCulate:MARKer1:MAXimum:[PEAK]"
-  next_peak     | "CALCulate:MARKer1:MAXimum:NEXT"
-  left_peak     | "CALCulate:MARKer1:MAXimum:LEFT"
-  right_peak    | "CALCulate:MARKer1:MAXimum:RIGHt"
+pub table Event       | pattern: Str {
+  clear_errors        | "*CLS"
+  reset               | "*RST"
+  wait                | "*WAI"
+  initiate            | "INITiate:[IMMediate]"
+  abort               | "ABORt"
+  highest_point       | "CALCulate:MARKer1:MAXimum:[PEAK]"
+  next_peak           | "CALCulate:MARKer1:MAXimum:NEXT"
+  left_peak           | "CALCulate:MARKer1:MAXimum:LEFT"
+  right_peak          | "CALCulate:MARKer1:MAXimum:RIGHt"
+  marker_to_reference | "CALCulate:MARKer1:SET:RLEVel"
 }
 
 // Reads the commands of one line, in order.

@@ -913,6 +913,115 @@ test "scripts that fight over the reference level all get the one hold" with sce
   })
 }
 
+const to_marker = "CALC:MARK:SET:RLEV"
+const ask_reference = "DISP:TRAC:Y:RLEV?"
+
+test "the marker sets the reference level for everyone, from its own source" with scenarios {
+  with_server(() => {
+    settings = "{single};{around_pulse};POW:ATT 20;SWE:COUN 14;CALC:SOUR MAX"
+    expect ask("a", "{settings};INIT;CALC:MARK:MAX;SET:RLEV") == ""
+    level = ask("b", ask_reference)
+    expect_level(level, -30.0)
+    expect ask("a", "CALC:MARK:Y?;X?;SYST:ERR?") == "{level};1090000000;{no_error}"
+
+    source = each(commands.Source.all).name
+    [set, read] = ask("a", "CALC:SOUR {source};{to_marker};{ask_reference};CALC:MARK:Y?")
+        .split(';')
+        .list()
+      else panic("two replies")
+    expect set == read
+    expect ask("a", "TRAC:PRE?;HOLD:PRE?") == "{not_a_number};{not_a_number}"
+  })
+}
+
+test "a search goes on while the reference level follows it" with scenarios {
+  with_server(() => {
+    _ = ask("a", "{single};{three_tones};POW:ATT 25;CALC:MARK:PEAK:THR -60;INIT;CALC:MARK:MAX")
+    var stops = List<Text>()
+    for code in [0, 0, -200] {
+      stops.push(ask("a", "{to_marker};CALC:MARK:X?;MAX:NEXT"))
+      expect next_error("a") == code
+    }
+
+    expect stops[..2].sorted() == ["100000000", "101000000"] and stops[2] == "103000000"
+    level = ask("a", ask_reference)
+    expect numbers(level)[0].is_near(-55.0, 0.1)
+    expect ask("a", "{to_marker};{ask_reference}") == level
+    expect [next_error("a"), next_error("a")] == [-200, 0]
+  })
+}
+
+test "an automatic attenuation follows the marker's level, and the search goes on" with scenarios {
+  with_server(() => {
+    _ = ask("a", "{single};{three_tones};CALC:MARK:PEAK:THR -60;INIT;CALC:MARK:MAX")
+    before = ask("a", "CALC:MARK:X?")
+    level = ask("a", "CALC:MARK:Y?")
+    set: Text = each(to_marker, "DISP:TRAC:Y:RLEV {level}")
+    expect ask("a", "{set};{ask_reference};POW:ATT?;CALC:MARK:X?") == "{level};15;{before}"
+    expect [before, step("a", "NEXT")].sorted() == ["100000000", "101000000"]
+    expect step("a", "NEXT") == "103000000"
+    expect ask("a", "SYST:ERR?;TRAC?") == "{no_error};{not_a_number}"
+  })
+}
+
+test "a marker in the deepest noise is below the reference level's range" with scenarios {
+  with_server(() => {
+    settings = "{single};FREQ:CENT 2 GHz;SPAN 1 kHz;BAND 1;SWE:TIME 10 ms;POW:ATT 0"
+    expect ask("a", "{settings};INIT;CALC:MARK:MAX;SET:RLEV;{ask_reference}") == "0"
+    expect next_error("a") == -222
+    expect ask("a", "SWE:POIN 101;{to_marker}") == ""
+    expect [next_error("a"), next_error("a")] == [-230, 0]
+  })
+}
+
+test "a marker on carriers that add up to over 20 dBm is above that range" with scenarios {
+  with_signals(List.filled(12, (100_000, 10.0)), () => {
+    expect_level(ask("a", "{single};{around_tone};POW:ATT 70;INIT;CALC:MARK:MAX;Y?"), 20.792)
+    before = ask("a", "{ask_reference};CALC:MARK:X?;TRAC?")
+    expect ask("a", "{to_marker};{ask_reference};CALC:MARK:X?;TRAC?") == before
+    expect [next_error("a"), next_error("a")] == [-222, 0]
+  })
+}
+
+test "setting the reference level to the marker fails as reading it does" with scenarios {
+  with_server(() => {
+    _ = ask("a", "{single};{around_tone};CALC:SOUR {each("SWE", "MIN")}")
+    _ = ask("a", each("INIT", "INIT;CALC:MARK:X 1 GHz", "BAND 1 kHz", "CALC:MARK:X 100 MHz;BAND 1"))
+    ask_all = "{ask_reference};{ask_linked};SWE:COUN:CURR?;CALC:MARK:X?;*CLS"
+    before = ask("a", ask_all)
+    refusal = ask("a", "CALC:MARK:Y?;SYST:ERR?").trim_prefix("{not_a_number};")
+    expect refusal.starts_with("-2")
+    expect ask("a", "{to_marker};SYST:ERR?;ERR?") == "{refusal};{no_error}"
+    expect ask("a", ask_all) == before
+  })
+}
+
+test "it waits for its source, through another script's change or ABOR" with scenarios {
+  with_server(() => {
+    (source, ready_after) = each(("SWE", 10s), ("MAX", 30s))
+    _ = ask("a", "{single};{around_tone};SWE:TIME 10;COUN 3;CALC:SOUR {source};CALC:MARK:X 100 MHz")
+    expect ask("a", "INIT;{to_marker};{ask_reference}") == ""
+    if each(true, false) {
+      _ = ask("b", "ABOR")
+      expect ask("a", "") == "0"
+      expect next_error("a") == -230
+    } else {
+      _ = ask("b", "POW:ATT 30")
+      wait(ready_after - 1500ms)
+      expect ask("b", ask_reference) == "0"
+      expect ask("a", "") == "-10"
+    }
+  })
+}
+
+test "it takes no value, and isn't a query" with scenarios {
+  with_server(() => {
+    (command, code) = each(("calculate:marker1:set:rlevel -10", -108), ("{to_marker}?", -113))
+    expect ask("a", "CALC:MARK:MAX;{command}") == ""
+    expect next_error("a") == code and ask("a", ask_reference) == "0"
+  })
+}
+
 // ## The distortion check
 
 test "the check says which peaks are the instrument's own" with scenarios {

@@ -4,6 +4,7 @@ import server/listener { Connection, EndReason }
 import ./commands { Action, Event, Query, Reading, Setting, Source }
 import ./distortion_check
 import ./errors { ErrorQueue, Problem }
+import ./hardware { Decibels, ReferenceLevel }
 import ./hold { Hold, Statistic }
 import ./holding
 import ./instrument { Instrument }
@@ -35,7 +36,11 @@ pub fn Session.report(edit self, problem: Problem) { @errors.add(problem) }
 
 pub fn Session.perform(edit self, edit connection: Connection, action: Action) {
   // The settings only change as a script asks.
-  claim before Instrument.apply(_, change) { action == :change(change) }
+  claim before Instrument.apply(_, change) {
+    action == :change(change)
+      or (action == :event(:marker_to_reference) and change is :reference_level(_))
+  }
+
   claim before Instrument.reset(_) { action == :event(:reset) }
 
   // A search goes on until the script moves the marker itself, and it only steps as it's told to.
@@ -91,6 +96,7 @@ fn Session.handle(edit self, edit connection: Connection, event: Event) {
     :next_peak => @step_marker(edit connection, :next_highest)
     :left_peak => @step_marker(edit connection, :left)
     :right_peak => @step_marker(edit connection, :right)
+    :marker_to_reference => @set_reference_to_marker(edit connection)
   }
 }
 
@@ -153,7 +159,7 @@ fn Session.take_reading(edit self, edit connection: Connection, reading: Reading
     :hold_minimum => return @fetch_hold(edit connection, :minimum)
     :hold_average => return @fetch_hold(edit connection, :average)
     :hold_preamble => transfer.hold_preamble(@fetched_hold else fail Problem.no_trace)
-    :marker_level => decibels_text(@marker.y(@source_trace(edit connection)))
+    :marker_level => decibels_text(@marker_level(edit connection))
     :peaks => @list_peaks(edit connection)
     :distortion => @check_distortion(edit connection)
   }
@@ -212,6 +218,15 @@ fn Session.step_marker(edit self, edit connection: Connection, direction: Direct
   }
 
   @marker.step(direction)
+}
+
+fn Session.marker_level(edit self, edit connection: Connection) -> Decibels {
+  @marker.y(@source_trace(edit connection))
+}
+
+fn Session.set_reference_to_marker(edit self, edit connection: Connection) {
+  level = ReferenceLevel.of(@marker_level(edit connection)) else fail Problem.out_of_range
+  state.change(instrument => instrument.apply(:reference_level(level)))
 }
 
 fn Session.list_peaks(edit self, edit connection: Connection) -> Text {

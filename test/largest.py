@@ -74,6 +74,12 @@ with server():
     for separator in [b";"] * (count - 1) + [b"\n"]:
         read_trace(reply, separator)
 
+    # The longest line of settings from the marker works out the largest hold just once.
+    settings = f"*RST;{LARGEST};POW:ATT 20;SWE:COUN 1000;INIT:CONT OFF;CALC:SOUR AVER;CALC:MARK:MAX"
+    reply = send(f"{settings}\nCALC:MARK:SET:RLEV{';RLEV' * 815}\nCALC:MARK:Y?;DISP:TRAC:Y:RLEV?")
+    level, reference = map(float, reply.readline().split(b";"))
+    assert level == reference != 0
+
 # The most signals, with all of their products inside the filter at every point.
 with server(*scene_of(32)):
     fetch_promptly("FREQ:STOP 5 MHz;BAND 3 MHz")
