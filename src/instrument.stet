@@ -122,6 +122,16 @@ pub fn Instrument.apply(edit self, change: Change) fails Problem {
   // A change that's refused, or that repeats a setting, doesn't cost anyone their trace.
   claim if fails or @setup == old @setup { self == old self }
 
+  // Nor does the reference level in itself. Any other change leaves nothing to fetch.
+  claim if change is :reference_level(_) and @setup.attenuation() == (old @setup).attenuation() {
+    has_same_sweeps(old self, self)
+  } else if @setup != old @setup {
+    @current_count() == 0
+  }
+
+  // No change begins a run where none was under way, or ends one that was.
+  claim @is_sweeping() == (old self).is_sweeping()
+
   var changed = @setup
   changed.apply(change)
   if not changed.can_keep_sweeps_of(@setup) {
@@ -130,6 +140,14 @@ pub fn Instrument.apply(edit self, change: Change) fails Problem {
   }
 
   @setup = changed
+}
+
+// A script finds the same sweeps finished, has as long to wait for the rest, and needn't give up
+// its work on any.
+spec fn has_same_sweeps(was: Instrument, now: Instrument) -> Bool {
+  now.current_count() == was.current_count()
+    and (every wanted: Wanted { now.progress(wanted) == was.progress(wanted) })
+    and every sweep: Sweep { now.has_discarded(sweep) == was.has_discarded(sweep) }
 }
 
 pub fn Instrument.reset(edit self) {

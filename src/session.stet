@@ -225,6 +225,22 @@ fn Session.marker_level(edit self, edit connection: Connection) -> Decibels {
 }
 
 fn Session.set_reference_to_marker(edit self, edit connection: Connection) {
+  // It makes one change, which is to the level that the marker has just read.
+  claim before Instrument.apply(_, change) {
+    change is :reference_level(level) and Session.marker_level returned level
+  }
+
+  claim if succeeds { Instrument.apply returned _ }
+
+  // A refusal leaves the instrument alone, and only a level that's out of range is refused.
+  claim if fails Problem(_) { state.change never called }
+  claim if fails Problem(_) {
+    every Session.marker_level returned level { level < -130 or level > 20 }
+  }
+
+  // Either way, the script keeps all that's its own.
+  claim identical(self, Session { ..old self, waiter: @waiter })
+
   level = ReferenceLevel.of(@marker_level(edit connection)) else fail Problem.out_of_range
   state.change(instrument => instrument.apply(:reference_level(level)))
 }

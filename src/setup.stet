@@ -137,13 +137,30 @@ pub proof fn automatic_settings_keep_calibration(setup: Setup) {
 // The reference level only reaches a sweep by way of an automatic attenuation. So a sweep keeps the
 // attenuation and not the level, and is still the same sweep, to every script, once that has moved.
 pub fn Setup.for_sweep(self) -> Setup {
+  claim reads_alike(result, self)
+
   Setup { ..self, reference_level: 0, fixed_attenuation: @attenuation() }
 }
 
 // Whether at most the reference level differs, and the attenuation hasn't followed it.
 pub fn Setup.can_keep_sweeps_of(self, earlier: Setup) -> Bool {
+  claim result
+    == (reads_alike(self, earlier)
+      and every setting: Linked { @is_automatic(setting) == earlier.is_automatic(setting) })
+
   self == Setup { ..earlier, reference_level: @reference_level }
     and @attenuation() == earlier.attenuation()
+}
+
+// Every value in a preamble is the same.
+spec fn reads_alike(one: Setup, other: Setup) -> Bool {
+  one.center == other.center
+    and one.span == other.span
+    and one.points == other.points
+    and one.count == other.count
+    and one.filter() == other.filter()
+    and one.sweep_time() == other.sweep_time()
+    and one.attenuation() == other.attenuation()
 }
 
 pub fn Setup.apply(edit self, change: Change) fails Problem {
