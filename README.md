@@ -56,6 +56,19 @@ print(ask("CALC:PEAK?"))  # The maximum has one, at about 1090 MHz and -30 dBm.
 
 **Sweeps that are in step with a pulse can all miss it.** If the sweep time is a multiple of the pulse's period, such as 7 ms or 0.21 s for this one, every sweep reaches a point at the same moment in that period, so more sweeps don't help. A simple fraction, such as 3.5 ms, is nearly as bad. If you don't know the period, try several sweep times.
 
+## Moving the reference level
+
+To give a plot a sensible top, find a peak and set the reference level to it. That costs no script its sweeps, whether they're finished or under way:
+
+```python
+send("*RST;INIT:CONT OFF;FREQ:CENT 100 MHz;SPAN 10 MHz;POW:ATT:AUTO OFF;INIT")
+send("CALC:MARK:MAX;SET:RLEV")
+print(ask("DISP:TRAC:Y:RLEV?"))  # -10
+print(len(ask("TRAC?").split(",")))  # 1001, from the same sweep
+```
+
+**Fix the attenuation before the run,** as this does. An automatic one follows the reference level. If it moves, that's a change of attenuation, which discards the sweeps as any other change does.
+
 ## Commands
 
 A line holds one or more commands, separated by `;`, and their replies come back as one line. A keyword may be cut to its capitals and written in either case, and what's in brackets may be left out. A command that's spelled as below always means the same, with or without a leading colon. It may also leave out the keywords that it shares with the one before, apart from that one's last, as in `FREQ:CENT 1 GHz;SPAN 1 MHz`. Numbers are in Hz, seconds, dB and dBm, unless they have a suffix such as `MHz` or `ms`.
@@ -76,7 +89,7 @@ Add `?` to a setting to read it.
 | `INITiate:CONTinuous` | `ON`, or `OFF` for single runs | `ON` |
 | `FORMat[:TRACe][:DATA]` | `ASCii` or `REAL,32` | `ASC` |
 | `FORMat:BORDer` | `NORMal` (big-endian) or `SWAPped` | `NORM` |
-| `CALCulate:SOURce`, the levels for searches, `CALC:MARK:Y?` and `CALC:PEAK?` | `SWEep` for the newest sweep, or a hold's `MAXimum`, `MINimum` or `AVERage` | `SWE` |
+| `CALCulate:SOURce`, the levels for searches, the marker and `CALC:PEAK?` | `SWEep` for the newest sweep, or a hold's `MAXimum`, `MINimum` or `AVERage` | `SWE` |
 | `CALCulate:MARKer:X` | a frequency | off |
 | `CALCulate:MARKer:PEAK:EXCursion`, the fall on both sides of a peak | 0.001 to 200 dB | 6 |
 | `CALCulate:MARKer:PEAK:THReshold`, the lowest peak | -200 to 200 dBm | -200 |
@@ -96,6 +109,7 @@ Add `?` to a setting to read it.
 | `CALCulate:MARKer:MAXimum[:PEAK]` | Puts the marker on the highest point, and begins a search |
 | `CALCulate:MARKer:MAXimum:NEXT`, `:LEFT`, `:RIGHt` | Steps to the highest or the nearest peak that the search hasn't visited. With none left, or if the step fails for another reason, the marker turns off |
 | `CALCulate:MARKer:Y?` | The source's newest level at the marker |
+| `CALCulate:MARKer:SET:RLEVel` | Sets the reference level to what `CALC:MARK:Y?` would give, if that's in range |
 | `CALCulate:PEAKs?` | The number of peaks, and then each one's frequency and level, highest first |
 | `MEASure:DISTortion?` | Sweeps twice, the second time with 10 dB more attenuation. Gives the number of peaks, and then each one's frequency, level, drop in dB, and `REAL`, `DISTORTION` or `UNSURE` |
 
@@ -128,11 +142,12 @@ Each point of a trace covers the frequencies that are nearest to it. Noise apart
 1. **Fixed settings.** It's proved that an accepted setting reads back as it was set, and that a change leaves every other setting fixed where it was, or on automatic. Only a start or a stop that would put the span or the center out of range is a conflict, and then nothing changes. No query changes a setting, and no command does but `*RST` and those that set one. This covers the settings that shape a sweep, and the count. The sweep mode, the data format, the source and the marker's settings are only tested.
 2. **Automatic settings.** It's proved that the filter is the narrowest that will do, the sweep time the shortest, and the attenuation the least, by the three rules above. The attenuation's proof goes by the intercepts and the table of each filter's noise. That the table is right, and that the products then vanish from a trace, are only tested.
 3. **Calibration.** It's proved that a sweep counts as uncalibrated exactly when it's too fast for its filter. That never happens with an automatic filter, nor with an automatic sweep time unless 4000 s is too fast. That an unmarked sweep reads true, and a marked one low and wide, is only tested.
-4. **Traces.** It's proved that `TRAC?` replies with the levels of one sweep, which ran to its end with no change of settings, whatever other scripts do meanwhile. That's the sweep which is kept for `TRAC:PRE?`, and it has a level for each point. That it's the newest, and how it and the preamble are written, are only tested.
+4. **Traces.** It's proved that `TRAC?` replies with the levels of one sweep, which ran to its end with no change of settings, whatever other scripts do meanwhile. Here and for holds, a reference level that leaves the attenuation alone isn't such a change. That's the sweep which is kept for `TRAC:PRE?`, and it has a level for each point. That it's the newest, and how it and the preamble are written, are only tested.
 5. **Levels.** These are only tested. Generated scenes and settings are compared with a slow scan of each point's slice, which has its own signal movements, filter shape and noise. It takes the mixer's products from the code, and those have tests of their own.
 6. **Peaks.** It's proved that a search finds exactly the peaks, and that each step puts the marker on the highest or the nearest one that's left in its direction, the leftmost if they tie. A search never stops twice on one peak's top, even the one where it began, and once it has begun, the marker only turns off when no peak is left that way. No step leaves the marker where it was, even if it fails. No command ends a search but `CALC:MARK:MAX`, `CALC:MARK:X` and `*RST`. Any two peaks have a dip between them, and a list has each peak once, highest first. That a search or a list is given the source's newest levels and the script's own excursion and threshold is only tested, as are `CALC:MARK:Y?` and that one drifting signal, crossed once, makes just one peak. The proofs hold for any levels, and so for a hold's.
 7. **The distortion check.** It's proved that it makes no change to the instrument, that its second sweep differs from its first only by 10 dB of attenuation, and that it judges every peak by the limits in NOTES.md. That those limits tell real signals from distortion is only tested: on a grid of mixes under the worst noise, and on generated scenes in which steady, drifting and pulsed signals share a point with products.
 8. **Holds.** It's proved that a `HOLD` fetch replies with the levels of one hold, whose sweeps all ran to their end with no change of settings, whatever other scripts do meanwhile. That's the hold which is kept for `HOLD:PRE?`, and neither kind of fetch changes the other's preamble. The instrument is proved to offer the whole single run, or the newest continuous sweeps. The maximum and the minimum are proved to be exactly those of the hold's traces, and the average to count each trace's milliwatts once. Two rules are checked on every call, and the connection would be closed if one failed: that the traces are exactly the count of sweeps in a row, and that the minimum ≤ the average ≤ the maximum. Given those, it's proved that a hold of one sweep equals its trace. It's only tested that those traces are the ones that `TRAC?` shows, that each `HOLD` query picks the right one of the three, and that the average is within 0.002 dB. So are the waits, the speed, the sharing of the work and stopping it. slow/half_closed.py, which is run by hand, tests the minute's limit on that work.
+9. **The reference level.** It's proved that moving it, if the attenuation stays as it is, leaves the same sweeps and hold to fetch, the same count of finished sweeps and the same time to wait for the rest. Any other change leaves nothing to fetch, and no change begins a run where none was under way. When `CALC:MARK:SET:RLEV` succeeds, it has set the reference level to the level that it read from the marker. When it fails, it has changed neither the instrument nor the script's own settings, and it only refuses a level that's outside -130 to 20 dBm. Neither way of setting it moves a marker or ends a search. It's only tested that the command reads, waits and fails as `CALC:MARK:Y?` does, and that work on a hold isn't stopped or done again.
 
 Reading commands and scenes, writing replies, and the limits on a connection's lines and waiting are only tested. So is that each command reaches the right rule, for which generated settings and searches are run against plain models.
 
