@@ -147,7 +147,7 @@ Each point of a trace covers the frequencies that are nearest to it. Noise apart
 6. **Peaks.** It's proved that a search finds exactly the peaks, and that each step puts the marker on the highest or the nearest one that's left in its direction, the leftmost if they tie. A search never stops twice on one peak's top, even the one where it began, and once it has begun, the marker only turns off when no peak is left that way. No step leaves the marker where it was, even if it fails. No command ends a search but `CALC:MARK:MAX`, `CALC:MARK:X` and `*RST`. Any two peaks have a dip between them, and a list has each peak once, highest first. That a search or a list is given the source's newest levels and the script's own excursion and threshold is only tested, as are `CALC:MARK:Y?` and that one drifting signal, crossed once, makes just one peak. The proofs hold for any levels, and so for a hold's.
 7. **The distortion check.** It's proved that it makes no change to the instrument, that its second sweep differs from its first only by 10 dB of attenuation, and that it judges every peak by the limits in NOTES.md. That those limits tell real signals from distortion is only tested: on a grid of mixes under the worst noise, and on generated scenes in which steady, drifting and pulsed signals share a point with products.
 8. **Holds.** It's proved that a `HOLD` fetch replies with the levels of one hold, whose sweeps all ran to their end with no change of settings, whatever other scripts do meanwhile. That's the hold which is kept for `HOLD:PRE?`, and neither kind of fetch changes the other's preamble. The instrument is proved to offer the whole single run, or the newest continuous sweeps. The maximum and the minimum are proved to be exactly those of the hold's traces, and the average to count each trace's milliwatts once. Two rules are checked on every call, and the connection would be closed if one failed: that the traces are exactly the count of sweeps in a row, and that the minimum ≤ the average ≤ the maximum. Given those, it's proved that a hold of one sweep equals its trace. It's only tested that those traces are the ones that `TRAC?` shows, that each `HOLD` query picks the right one of the three, and that the average is within 0.002 dB. So are the waits, the speed, the sharing of the work and stopping it. slow/half_closed.py, which is run by hand, tests the minute's limit on that work.
-9. **The reference level.** It's proved that moving it, if the attenuation stays as it is, leaves the same sweeps and hold to fetch, the same count of finished sweeps and the same time to wait for the rest. Any other change leaves nothing to fetch, and no change begins a run where none was under way. When `CALC:MARK:SET:RLEV` succeeds, it has set the reference level to the level that it read from the marker. When it fails, it has changed neither the instrument nor the script's own settings, and it only refuses a level that's outside -130 to 20 dBm. Neither way of setting it moves a marker or ends a search. It's only tested that the command reads, waits and fails as `CALC:MARK:Y?` does, and that work on a hold isn't stopped or done again.
+9. **The reference level.** It's proved that moving it, if the attenuation stays as it is, leaves the same sweeps and hold to fetch, the same count of finished sweeps and the same time to wait for the rest. Any other change to the settings that shape a sweep, or to the count, leaves none finished. No such change, of either kind, begins a run where none was under way. When `CALC:MARK:SET:RLEV` succeeds, it has set the reference level to the level that it read from the marker. When it fails, it has changed neither the instrument nor the script's own settings, and it only refuses a level that's outside -130 to 20 dBm. Neither way of setting it moves a marker or ends a search. It's only tested that the command reads, waits and fails as `CALC:MARK:Y?` does, and that work on a hold isn't stopped or done again.
 
 Reading commands and scenes, writing replies, and the limits on a connection's lines and waiting are only tested. So is that each command reaches the right rule, for which generated settings and searches are run against plain models.
 
