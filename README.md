@@ -139,16 +139,44 @@ Each point of a trace covers the frequencies that are nearest to it. Noise apart
 
 ## What's proved, and what's only tested
 
-1. **Fixed settings.** It's proved that an accepted setting reads back as it was set, and that a change leaves every other setting fixed where it was, or on automatic. Only a start or a stop that would put the span or the center out of range is a conflict, and then nothing changes. No query changes a setting, and no command does but `*RST` and those that set one. This covers the settings that shape a sweep, and the count. The sweep mode, the data format, the source and the marker's settings are only tested.
-2. **Automatic settings.** It's proved that the filter is the narrowest that will do, the sweep time the shortest, and the attenuation the least, by the three rules above. The attenuation's proof goes by the intercepts and the table of each filter's noise. That the table is right, and that the products then vanish from a trace, are only tested.
-3. **Calibration.** It's proved that a sweep counts as uncalibrated exactly when it's too fast for its filter. That never happens with an automatic filter, nor with an automatic sweep time unless 4000 s is too fast. That an unmarked sweep reads true, and a marked one low and wide, is only tested.
-4. **Traces.** It's proved that `TRAC?` replies with the levels of one sweep, which ran to its end with no change of settings, whatever other scripts do meanwhile. Here and for holds, a reference level that leaves the attenuation alone isn't such a change. That's the sweep which is kept for `TRAC:PRE?`, and it has a level for each point. That it's the newest, and how it and the preamble are written, are only tested.
-5. **Levels.** These are only tested. Generated scenes and settings are compared with a slow scan of each point's slice, which has its own signal movements, filter shape and noise. It takes the mixer's products from the code, and those have tests of their own.
-6. **Peaks.** It's proved that a search finds exactly the peaks, and that each step puts the marker on the highest or the nearest one that's left in its direction, the leftmost if they tie. A search never stops twice on one peak's top, even the one where it began, and once it has begun, the marker only turns off when no peak is left that way. No step leaves the marker where it was, even if it fails. No command ends a search but `CALC:MARK:MAX`, `CALC:MARK:X` and `*RST`. Any two peaks have a dip between them, and a list has each peak once, highest first. That a search or a list is given the source's newest levels and the script's own excursion and threshold is only tested, as are `CALC:MARK:Y?` and that one drifting signal, crossed once, makes just one peak. The proofs hold for any levels, and so for a hold's.
-7. **The distortion check.** It's proved that it makes no change to the instrument, that its second sweep differs from its first only by 10 dB of attenuation, and that it judges every peak by the limits in NOTES.md. That those limits tell real signals from distortion is only tested: on a grid of mixes under the worst noise, and on generated scenes in which steady, drifting and pulsed signals share a point with products.
-8. **Holds.** It's proved that a `HOLD` fetch replies with the levels of one hold, whose sweeps all ran to their end with no change of settings, whatever other scripts do meanwhile. That's the hold which is kept for `HOLD:PRE?`, and neither kind of fetch changes the other's preamble. The instrument is proved to offer the whole single run, or the newest continuous sweeps. The maximum and the minimum are proved to be exactly those of the hold's traces, and the average to count each trace's milliwatts once. Two rules are checked on every call, and the connection would be closed if one failed: that the traces are exactly the count of sweeps in a row, and that the minimum ≤ the average ≤ the maximum. Given those, it's proved that a hold of one sweep equals its trace. It's only tested that those traces are the ones that `TRAC?` shows, that each `HOLD` query picks the right one of the three, and that the average is within 0.002 dB. So are the waits, the speed, the sharing of the work and stopping it. slow/half_closed.py, which is run by hand, tests the minute's limit on that work.
-9. **The reference level.** It's proved that moving it, if the attenuation stays as it is, leaves the same sweeps and hold to fetch, the same count of finished sweeps and the same time to wait for the rest. Any other change to the settings that shape a sweep, or to the count, leaves none finished. No such change, of either kind, begins a run where none was under way. When `CALC:MARK:SET:RLEV` succeeds, it has set the reference level to the level that it read from the marker. When it fails, it has changed neither the instrument nor the script's own settings, and it only refuses a level that's outside -130 to 20 dBm. Neither way of setting it moves a marker or ends a search. It's only tested that the command reads, waits and fails as `CALC:MARK:Y?` does, and that work on a hold isn't stopped or done again.
+1. **Fixed settings.** This covers the settings that shape a sweep, the count and the reference level.
+   - Proved: a setting that's accepted reads back as it was set. Every other one stays where it was fixed, or stays on automatic, except that the center and span move with the start and stop, and the other way round.
+   - Proved: a value that's in range is accepted, unless it's a start or a stop that would put the span or the center out of range. Then nothing changes.
+   - Proved: no query changes a setting, and no command does but `*RST` and those that set one.
+   - Only tested: the sweep mode, the data format, the source and the marker's settings.
+2. **Automatic settings.**
+   - Proved: the filter, the sweep time and the attenuation follow the three rules under "How the settings are linked".
+   - Only tested: the figures for each filter's noise, on which the attenuation's rule relies, and that the distortion then vanishes from a trace.
+3. **Calibration.**
+   - Proved: a sweep counts as uncalibrated exactly when it's too fast for its filter. That never happens with an automatic filter, nor with an automatic sweep time unless even 4000 s is too fast.
+   - Only tested: that a calibrated sweep reads true, and an uncalibrated one low and wide.
+4. **Traces.**
+   - Proved: a trace from `TRAC?` has a level for each point, all from one complete sweep under one set of settings, whatever other scripts do meanwhile. Only the reference level may have moved during it, and only if the attenuation didn't follow. `TRAC:PRE?` is given that same sweep to describe.
+   - Only tested: that it's the newest sweep.
+5. **Levels.** These are only tested, by comparing generated scenes and settings with a slow, separate model. The model takes the mixer's false signals from the program, and those have tests of their own.
+6. **Peaks,** in a trace or a hold.
+   - Proved: a search or a list finds all the peaks and nothing else, and any two have a dip between them. A list has each once, highest first.
+   - Proved: once a search has begun, each step goes to the highest peak that it hasn't visited (the leftmost, in a tie), or to the nearest on the left or right, as asked. The marker only turns off when there's none. A search never stops twice on one peak, even the one where it began.
+   - Proved: no step leaves the marker where it was, even if it fails. Only `CALC:MARK:MAX`, `CALC:MARK:X` and `*RST` end a search.
+   - Only tested: that `CALC:MARK:MAX`, or the first step after `CALC:MARK:X`, begins the search and stops in the right place. So are `CALC:MARK:Y?`, and that a drifting signal which the sweep crosses once makes just one peak.
+7. **The distortion check.**
+   - Proved: it changes nothing in the instrument. Its second sweep has the first one's settings, with 10 dB more attenuation. It judges every peak by the limits in NOTES.md.
+   - Only tested: that those limits really do tell real signals from distortion.
+8. **Holds.**
+   - Proved: a fetched hold is the whole single run, or the newest continuous sweeps, all complete and under one set of settings, as for a trace. `HOLD:PRE?` is given that same hold to describe. Fetching a hold leaves `TRAC:PRE?` alone, and fetching a trace leaves `HOLD:PRE?` alone.
+   - Proved: the maximum and the minimum are exactly those of the hold's traces, and the average counts each trace's power once. A hold of one sweep equals its trace.
+   - Checked on every call: that a hold has exactly its count of sweeps, in a row, and that the minimum ≤ the average ≤ the maximum. The proofs rely on these checks, and the connection would be closed if one failed.
+   - Only tested: that the hold's traces are the ones that `TRAC?` shows, that each `HOLD` query picks the right one of the three, and that the average is within 0.002 dB. So is the work on a hold: its speed, and when it's shared, kept or stopped.
+9. **The reference level.**
+   - Proved: if the attenuation stays as it is, moving the reference level keeps the finished sweeps and the hold, and makes nobody wait longer for the rest. Any other change to the settings in rule 1 discards the finished sweeps. No change to them begins a run if none is under way.
+   - Proved: `CALC:MARK:SET:RLEV` sets the reference level to the level that it read from the marker, and only refuses one that's outside -130 to 20 dBm. If it queues an error, it changes nothing else.
+   - Proved: neither way of setting the reference level moves a marker or ends a search.
+   - Only tested: that `CALC:MARK:SET:RLEV` reads, waits and fails as `CALC:MARK:Y?` does.
 
-Reading commands and scenes, writing replies, and the limits on a connection's lines and waiting are only tested. So is that each command reaches the right rule, for which generated settings and searches are run against plain models.
+**All of these rules rely on some things that are only tested:**
+- Reading commands and scenes, taking each command to the right rule, and writing replies.
+- Storing each change in the instrument that all scripts share, and keeping its clock.
+- That searches, lists and the distortion check are given the right levels, and the script's own excursion and threshold.
+- That a command waits for as long as it should and then gives its answer, and the limits on a connection. One of those, the minute of work on a hold for a client that has closed its sending side, is tested by hand with slow/half_closed.py.
 
 It isn't proved that nothing panics. Indexes, arithmetic and ranges that the compiler couldn't prove are checked at run time.
