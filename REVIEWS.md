@@ -23,3 +23,36 @@ The notes allow most of these, but each could hurt a user. The worst is first.
 5. **Moving up the band start first leaves the wrong sweep.** After `FREQ:CENT 1 GHz;SPAN 1 MHz`, the usual `FREQ:STAR 2 GHz;STOP 2.1 GHz` sweeps from 999.5 MHz to 2.1 GHz, and only the error queue (-221) says so. NOTES.md says to set the stop first, but the README doesn't.
 
 I also tried these gaps, which the notes already give as rules, and they're as described. A real -68 dBm signal under a -60 dBm product is reported as `DISTORTION`. One pulsed signal can be listed as ten peaks. After 20 clients had each left a long line of marker readings on the largest scene, another's trace took 3.3 s and not 1.1 s. A client that has closed its sending side is cut off after a minute's wait, and loses the earlier replies of that line too.
+
+## 2027-01-09, second review, at 8ecd000
+
+**I found one bug.** I looked where the first review didn't, on the built server:
+- Two scripts that wait for the same run, in either order, while one of them goes on to another command.
+- 225 random scenes with drifts and pulses against a model of my own, for all three holds, and a search of each hold against its list of peaks. The worst level was 0.004 dB outside the noise's range.
+- 20,000 random lines of values at and past their limits, a line sent a byte at a time, 4 MB sent during a wait, and a reply sent back as a command.
+- 36 more scene files, with tiny and huge times, repeated keys, or cut short. Each either ran, or was refused with a reason.
+- A second server on the same port, a server paused during a run, and a restart during work on a hold.
+- Holds of 1000 sweeps of the built-in signals under eight setups. The slowest took 1 s.
+- The largest scenes with sweeps of up to 4000 s, on a copy whose clock ran fast. The slowest trace took 1.4 s.
+
+### The bug: a waiting script misses the end of a run, if another script acts on it first
+On the built-in signals, script A queues a hundred single runs, sending all of these lines before it reads any reply:
+
+    *RST;INIT:CONT OFF;SWE:TIME 0.1
+    INIT;*OPC?
+    INIT;*OPC?
+    (and so on, 100 times)
+
+After 0.25 s, script B sends `*OPC?`.
+- **The right answer** is `1` about 0.05 s later, when the run that's under way ends. The README says that `*OPC?` "waits for a single run to end". Nothing interrupts any of these runs, and A is told that each has ended.
+- **The program** kept B waiting for 9.8 s, until A had no more to do. 98 runs ended meanwhile. `*WAI`, `TRAC?` and `CALC:MARK:MAX` did the same, in every try, with no error. So a long batch shuts B out for as long as it lasts. If A reads each reply before it sends its next line, B is answered on time.
+
+B can also lose the trace that it was waiting for. A sends `*RST;INIT:CONT OFF;SWE:TIME 0.5;INIT;*WAI;FREQ:CENT 1 GHz`, and B sends `TRAC?` 0.1 s later.
+- **The right answer** is that sweep's trace. B asked while it was under way, and it ran to its end with no change. NOTES.md has -230 for a fetch after a change, but this fetch came 0.4 s before it.
+- **The program** gave `9.91E37` and -230 in all 20 tries. When B's `TRAC?` came just before A's `*WAI;FREQ:CENT 1 GHz`, and not after it, B got the trace in all 10.
+
+### For the owner to decide
+The first review's five questions still stand. These two are new.
+
+1. **A script that has been killed can spoil the next one's measurement, with no error.** A sends `*RST;INIT:CONT OFF;SWE:TIME 30;INIT;*WAI;*RST`, and closes its connection after 0.5 s. Half a second later, B connects and sends `*RST;INIT:CONT OFF;FREQ:CENT 100 MHz;SPAN 10 MHz;SWE:TIME 0.2;INIT;*OPC?`, and then `TRAC?;TRAC:PRE?`. In all 5 tries, B got a trace of 0 to 3 GHz, since A's last `*RST` was still carried out. NOTES.md allows this, but it's what stopping a script and running it again does, and the engineer believes that no other script is there. Should a closed client's remaining commands be dropped once another script has changed the settings?
+2. **`*OPC?` goes on waiting after sweeps have become continuous.** A sends `*RST;INIT:CONT OFF;SWE:TIME 0.5;COUN 6;INIT;*OPC?`. After 2.5 s, B sends `INIT:CONT ON;*OPC?`, and gets its `1` at once. A gets its own at 5.5 s, after six continuous sweeps, though there's no single run left to wait for. An `ABOR` at 4.5 s didn't free it, but put that off to 7.5 s. Should it reply as soon as the single run is given up?
