@@ -1131,6 +1131,39 @@ test "a connection is closed after an hour of silence" with scenarios {
   })
 }
 
+// ## Scripts that have gone
+
+test "a killed script doesn't reset the instrument under the next one" with scenarios {
+  with_server(() => {
+    _ = write_bytes("a", "{single};SWE:TIME 30;INIT;*WAI{each(";", "\n")}*RST\n", 500ms)
+    close("a")
+    wait(500ms)
+    expect ask("b", "{single};{three_tones};SWE:TIME 0.2;INIT;*OPC?") == "1"
+    expect ask("b", "TRAC?;TRAC:PRE?").contains(";95000000,105000000,1001,")
+    wait(1s)
+    expect ask("b", "INIT:CONT?") == "0"
+  })
+}
+
+test "a script is only cut off if it has closed its sending side and been overtaken"
+    with scenarios {
+  with_server(() => {
+    (is_closed, is_overtaken) = (each(true, false), each(true, false))
+    line = "{single};SWE:TIME 0.5;INIT;*OPC?;FREQ:CENT 1 GHz;CENT?"
+    (reply, _) = tasks.all(
+      () => if is_closed { send_and_listen("{line}\n").0 } else { "{ask("a", line)}\n" },
+      () => {
+        wait(200ms)
+        if is_overtaken { _ = ask("b", "SWE:POIN 101") }
+      },
+    )
+
+    is_cut_off = is_closed and is_overtaken
+    expect reply == if is_cut_off { "1\n" } else { "1;1000000000\n" }
+    expect ask("b", "FREQ:CENT?") == if is_cut_off { "1500000000" } else { "1000000000" }
+  })
+}
+
 // ## Scenes
 
 test "a scene file replaces the built-in signals" with scenarios {
