@@ -1,5 +1,6 @@
 // These tests run the real main on a simulated network and clock, so a wait takes no time and a
 // race can be repeated.
+import net
 import tasks
 import server/fakes
 import server/scenarios { checkpoint, close, send_sigterm, wait, write_bytes }
@@ -1161,6 +1162,74 @@ test "a script is only cut off if it has closed its sending side and been overta
     is_cut_off = is_closed and is_overtaken
     expect reply == if is_cut_off { "1\n" } else { "1;1000000000\n" }
     expect ask("b", "FREQ:CENT?") == if is_cut_off { "1500000000" } else { "1000000000" }
+  })
+}
+
+// Each kind of command that waits, for a script whose marker is at 100 MHz.
+table Waiting | command: Str {
+  wai         | "*WAI"
+  opc         | "*OPC?"
+  trace       | "TRAC?"
+  hold        | "HOLD:AVER?"
+  search      | "CALC:MARK:MAX"
+  step        | "CALC:MARK:MAX:NEXT"
+  reading     | "CALC:MARK:Y?"
+  peaks       | "CALC:PEAK?"
+  distortion  | "MEAS:DIST?"
+}
+
+// Each way to change what's shared. Either command makes a change, even after the other.
+table Meddling | one: Str                | another: Str {
+  center       | "FREQ:CENT 100.1 MHz"   | "FREQ:CENT 100.2 MHz"
+  edges        | "FREQ:STAR 98 MHz"      | "FREQ:STAR 97 MHz;STOP 104 MHz"
+  points       | "SWE:POIN 102"          | "SWE:POIN 103"
+  count        | "SWE:COUN 2"            | "SWE:COUN 3"
+  linked       | "SWE:TIME 0.6"          | "BAND 100 kHz"
+  automatic    | "POW:ATT:AUTO OFF"      | "BAND:AUTO OFF"
+  reference    | "DISP:TRAC:Y:RLEV -0.1" | "DISP:TRAC:Y:RLEV -0.2"
+  from_marker  | "DISP:TRAC:Y:RLEV -50"  | "CALC:MARK:X 100 MHz;SET:RLEV"
+  mode         | "INIT:CONT ON;CONT OFF" | "INIT:CONT ON;CONT OFF"
+  initiate     | "INIT"                  | "INIT"
+  abort        | "ABOR;INIT"             | "ABOR;INIT"
+  reset        | "*RST"                  | "*RST"
+}
+
+const slow_run = "{single};{around_tone};SWE:TIME 0.5;CALC:MARK:X 100 MHz;INIT"
+
+const ask_shared = "FREQ:STAR?;STOP?;SWE:POIN?;COUN?;{ask_reference};{ask_linked};BAND:AUTO?"
+  + ";POW:ATT:AUTO?;INIT:CONT?"
+
+// Sends the text, closes the sending side after the delay, and returns all that comes back.
+fn send_and_close_after(text: Str, delay: Duration) -> Text {
+  client = net.connect("127.0.0.1", scenarios.port)
+  client.add(text.bytes)
+  wait(delay)
+  Net.shutdown(client)
+  var reply = List<u8>()
+  while client.next() is some(bytes) { reply.extend(bytes) }
+  reply.utf8_lossy()
+}
+
+test "a script that has gone never changes the instrument under one that took over" (
+  waiting: Waiting,
+  takeover: Meddling,
+  later: Meddling,
+  is_on_one_line: Bool,
+  closes_first: Bool,
+) with scenarios {
+  with_server(() => {
+    separator = if is_on_one_line { ";" } else { "\n" }
+    script = [slow_run, waiting.command, "SYST:ERR?", later.another, "*IDN?"].join(separator)
+    (reply, as_left) = tasks.all(
+      () => send_and_close_after("{script}\n", if closes_first { 100ms } else { 200.1ms }),
+      () => {
+        wait(200ms)
+        ask("b", "{takeover.one};{ask_shared}")
+      },
+    )
+
+    expect reply.ends_with("\"\n")
+    expect ask("b", ask_shared) == as_left
   })
 }
 
