@@ -15,6 +15,7 @@
 9. At every point of one hold, the minimum ≤ the average ≤ the maximum. With a count of 1, all three equal the trace.
 10. When `CALC:MARK:SET:RLEV` succeeds, the reference level reads back as the marker's level. When it fails, nothing changes but the error queue.
 11. Setting the reference level, in either way, never moves a marker or ends a search.
+12. A script that has gone never changes the instrument under one that took over while it waited.
 
 ## Other rules
 - All connections share the settings and the sweep. Each has its own error queue, data format, preambles, source, marker, excursion and threshold. `*RST` resets what's shared and the sender's own, apart from its errors.
@@ -51,4 +52,6 @@
 - A command is looked for at the root before it's looked for beside the last one. So `FORM:BORD SWAP;TRAC?` fetches the trace, where strict SCPI would give the format.
 - A command that can't be read (-1xx) gets no reply, and drops the rest of its line. After other errors the line goes on. The queue holds 32 errors.
 - A connection is closed after a line of over 4096 bytes, or an hour of silence, or sooner if it's idle and the server is full, or after a minute of not reading replies that have backed up. One that has closed its sending side waits at most a minute more for sweeps and for the work on holds, and a last line with no line ending is ignored.
+- A script is overtaken if another changes the shared settings or the run while it waits, whether for sweeps or for the work on a trace or hold. Repeating a setting, or having one refused, isn't a change. It stays overtaken until it makes a change itself, or is still connected when its commands run out.
+- An overtaken script that has closed its sending side, before that change or after it, is cut off at its first command that would change the shared settings or the run. It's sent the replies so far.
 - The other commands of a client that has gone are carried out, since it may only have closed its sending side. With the largest scene, one line of marker readings can keep a core busy for about 25 minutes, while other scripts are answered more slowly.

@@ -69,6 +69,14 @@ print(len(ask("TRAC?").split(",")))  # 1001, from the same sweep
 
 **Fix the attenuation before the run,** as this does. An automatic one follows the reference level. If it moves, that's a change of attenuation, which discards the sweeps as any other change does.
 
+## Several scripts at once
+
+All scripts share the settings and the run.
+
+**A script that has gone can't spoil the next one.** A killed client can look like one that has only closed its sending side, as netcat does, so both are treated alike. If another script changes the shared settings or the run while such a client is waiting, none of its later commands may change them. Its connection is closed at the first that would, after the replies so far. Otherwise its commands all run, even if it was killed. So to be sure that yours do, keep the connection open until the last reply.
+
+The server can only go by a close that has reached it. It sees none if the client's machine is unplugged, or while the close is stuck behind more commands than the network's buffers hold.
+
 ## Commands
 
 A line holds one or more commands, separated by `;`, and their replies come back as one line. A keyword may be cut to its capitals and written in either case, and what's in brackets may be left out. A command that's spelled as below always means the same, with or without a leading colon. It may also leave out the keywords that it shares with the one before, apart from that one's last, as in `FREQ:CENT 1 GHz;SPAN 1 MHz`. Numbers are in Hz, seconds, dB and dBm, unless they have a suffix such as `MHz` or `ms`.
@@ -172,6 +180,9 @@ Each point of a trace covers the frequencies that are nearest to it. Noise apart
    - Proved: `CALC:MARK:SET:RLEV` sets the reference level to the level that it read from the marker, and only refuses one that's outside -130 to 20 dBm. If it queues an error, it changes nothing else.
    - Proved: neither way of setting the reference level moves a marker or ends a search.
    - Only tested: that `CALC:MARK:SET:RLEV` reads, waits and fails as `CALC:MARK:Y?` does.
+10. **Scripts that have gone.**
+    - Proved: every command that changes the instrument goes through the check for such a script.
+    - Only tested: that the check stops the right commands, and no others.
 
 **All of these rules rely on some things that are only tested:**
 - Reading commands and scenes, taking each command to the right rule, and writing replies.

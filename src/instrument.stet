@@ -43,6 +43,13 @@ pub fn Instrument.advance_to(edit self, now: Duration) {
   @now = now
 }
 
+// Whether the two have the same settings and the same run.
+pub fn Instrument.is_set_like(self, other: Instrument) -> Bool {
+  @setup == other.setup
+    and @is_continuous == other.is_continuous
+    and @run_started == other.run_started
+}
+
 // Returns the newest complete sweep, or the first sweep of the newest complete hold, or else when
 // there will be one.
 pub fn Instrument.progress(self, wanted: Wanted) -> Progress {

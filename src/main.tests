@@ -1233,6 +1233,65 @@ test "a script that has gone never changes the instrument under one that took ov
   })
 }
 
+// The first script closes its sending side, and the other sends its line during the first's run.
+fn overtake(later: Str, other: Str) -> Text {
+  (reply, _) = tasks.all(
+    () => send_and_listen("{slow_run};{later}\n").0,
+    () => {
+      wait(200ms)
+      _ = ask("b", other)
+    },
+  )
+
+  reply
+}
+
+test "an overtaken script goes on until a command would really change something" with scenarios {
+  with_server(() => {
+    harmless = "SWE:POIN 102;INIT:CONT OFF;ABOR;FREQ:STAR 1 GHz;FORM REAL;CALC:MARK:MAX;X?"
+    expect overtake("*OPC?\n{harmless}\nFORM?;INIT;*IDN?\n*IDN?", "SWE:POIN 102").lines()
+      == ["1", ask("b", "CALC:MARK:MAX;X?"), "REAL,32"]
+  })
+}
+
+test "an overtaken script can't set the reference level or abort the run" with scenarios {
+  with_server(() => {
+    expect overtake("{each(to_marker, "TRAC?;ABOR")};*IDN?", "SWE:COUN 2").count(identity) == 0
+    expect ask("b", "*OPC?;SWE:COUN:CURR?;{ask_reference}") == "1;2;0"
+  })
+}
+
+test "a script isn't overtaken by one that changes nothing shared" with scenarios {
+  with_server(() => {
+    other = "SWE:POIN 101;INIT:CONT OFF;FREQ:STAR 1 GHz;FORM REAL;CALC:MARK:MAX;*CLS;*OPC?"
+    expect overtake("*WAI;FREQ:CENT 1 GHz;INIT;*WAI;*RST;*IDN?", other) == "{identity}\n"
+  })
+}
+
+test "a script that's still there after it was overtaken may tidy up and close" with scenarios {
+  with_server(() => {
+    _ = write_bytes("a", "{slow_run};*OPC?\n", 200ms)
+    _ = write_bytes("b", "SWE:POIN 102\n", 10ms)
+    expect ask("a", "") == "1"
+    _ = write_bytes("a", "INIT;*WAI;*RST\n", 10ms)
+    close("a")
+    wait(1s)
+    expect ask("b", "SWE:POIN?") == "1001"
+  })
+}
+
+test "a script that's killed in a later wait only counts as overtaken if it changed nothing since"
+    with scenarios {
+  with_server(() => {
+    (between, points) = each(("MEAS:DIST?", "102"), ("INIT;*WAI", "1001"))
+    _ = write_bytes("a", "{slow_run};*WAI\n{between};*RST\n", 200ms)
+    _ = write_bytes("b", "SWE:POIN 102\n", 700ms)
+    close("a")
+    wait(2s)
+    expect ask("b", "SWE:POIN?") == points
+  })
+}
+
 // ## Scenes
 
 test "a scene file replaces the built-in signals" with scenarios {

@@ -32,6 +32,12 @@ pub type Session {
 
 pub fn Session.new(scene: Scene) -> Session { Session { scene } }
 
+pub fn Session.begin_line(edit self) { @waiter.begin_line() }
+
+pub fn Session.end_line(edit self, edit connection: Connection) {
+  @waiter.end_line(edit connection)
+}
+
 pub fn Session.report(edit self, problem: Problem) { @errors.add(problem) }
 
 pub fn Session.perform(edit self, edit connection: Connection, action: Action) {
@@ -42,6 +48,9 @@ pub fn Session.perform(edit self, edit connection: Connection, action: Action) {
   }
 
   claim before Instrument.reset(_) { action == :event(:reset) }
+
+  // No command skips the check for a script that has gone.
+  claim never uses state.change except [Waiter.change]
 
   // A search goes on until the script moves the marker itself, and it only steps as it's told to.
   claim is_marker_command(action) or @marker == old @marker
@@ -55,8 +64,9 @@ pub fn Session.perform(edit self, edit connection: Connection, action: Action) {
 
   match action {
     :event(event) => @handle(edit connection, event)
-    :change(change) => state.change(instrument => instrument.apply(change))
-    :continuous(is_on) => state.change(instrument => instrument.set_continuous(is_on))
+    :change(change) => @waiter.change(edit connection, instrument => instrument.apply(change))
+    :continuous(is_on) =>
+      @waiter.change(edit connection, instrument => instrument.set_continuous(is_on))
     :encoding(encoding) => @encoding = encoding
     :byte_order(order) => @byte_order = order
     :source(source) => @source = source
@@ -83,12 +93,12 @@ fn Session.handle(edit self, edit connection: Connection, event: Event) {
   match event {
     :clear_errors => @errors = ErrorQueue()
     :reset => {
-      state.change(instrument => instrument.reset())
+      @waiter.change(edit connection, instrument => instrument.reset())
       self = Session { scene: @scene, errors: @errors, waiter: @waiter }
     }
     :wait => @finish_single_run(edit connection)
-    :initiate => state.change(instrument => instrument.initiate())
-    :abort => state.change(instrument => instrument.abort())
+    :initiate => @waiter.change(edit connection, instrument => instrument.initiate())
+    :abort => @waiter.change(edit connection, instrument => instrument.abort())
     :highest_point => {
       @marker = Marker.off()  // If there's no trace, the last search's answer mustn't be read.
       @marker = Marker.at_highest(@source_trace(edit connection), @criteria)
@@ -242,7 +252,7 @@ fn Session.set_reference_to_marker(edit self, edit connection: Connection) {
   claim identical(self, Session { ..old self, waiter: @waiter })
 
   level = ReferenceLevel.of(@marker_level(edit connection)) else fail Problem.out_of_range
-  state.change(instrument => instrument.apply(:reference_level(level)))
+  @waiter.change(edit connection, instrument => instrument.apply(:reference_level(level)))
 }
 
 fn Session.list_peaks(edit self, edit connection: Connection) -> Text {

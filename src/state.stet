@@ -5,7 +5,10 @@ import ./instrument { Instrument }
 
 pub shared port Shared = SharedState<State>
 
-pub type State { switched_on: MonotonicTime, instrument: Instrument }
+pub type State { switched_on: MonotonicTime, instrument: Instrument, change_count: Int = 0 }
+
+// A script that has lost the instrument to another has tried to change it.
+pub data Displaced {}
 
 pub const changed = tasks.Notify.new()
 
@@ -20,11 +23,22 @@ pub fn current() -> Instrument {
   state.instrument
 }
 
-pub fn change<E>(operate: pure fn(edit Instrument) fails E) {
+// How many commands have changed the settings or the run.
+pub fn change_count() -> Int { shared_state.read(Shared, state => state.change_count) }
+
+// Returns whether the command made a difference. A displaced script's may only make none.
+pub fn change<E>(is_displaced: Bool, operate: pure fn(edit Instrument) fails E) -> Bool {
   shared_state.change(Shared, (state, tx) => {
     state.catch_up()
-    operate(edit state.instrument)
+    var operated = state.instrument
+    operate(edit operated)
+    if operated.is_set_like(state.instrument) { return false }
+    if is_displaced { fail Displaced {} }
+
+    state.instrument = operated
+    state.change_count += 1
     tx.wake_all(changed)
+    true
   })
 }
 

@@ -5,6 +5,7 @@ import ./commands { Parser }
 import ./errors { Problem }
 import ./scene { Scene }
 import ./session { Session }
+import ./state { Displaced }
 
 const max_line_size = 4096
 const max_held_output = 64 << 10
@@ -27,20 +28,25 @@ pub fn handle_connection(edit connection: Connection, scene: Scene) {
   loop {
     connection.mark_idle()  // A shutdown doesn't wait for a connection that is between requests.
     match connection.read_line(max_line_size).into_text() {
-      some(line) => run_line(edit connection, edit session, line)
+      some(line) => if not run_line(edit connection, edit session, line) { return }
       none => session.report(:invalid_character)
     }
   }
 }
 
-// The replies to a line's queries make one line, with semicolons between them.
-fn run_line(edit connection: Connection, edit session: Session, line: Str) {
-  var parser = Parser(), output = List<u8>(), has_replied = false
+// The replies to a line's queries make one line, with semicolons between them. Returns false if
+// the connection has to close, since its script has been displaced.
+fn run_line(edit connection: Connection, edit session: Session, line: Str) -> Bool {
+  var parser = Parser(), output = List<u8>(), has_replied = false, is_displaced = false
+  session.begin_line()
   for text in line.split(';') {
     if text.is_blank() { continue }
     {
       match parser.parse(text) {
-        :action(action) => session.perform(edit connection, action)
+        :action(action) => session.perform(edit connection, action) catch Displaced(_) {
+          is_displaced = true
+          break
+        }
         :query(query) => {
           if has_replied { output.push(';') }
           output.append(session.answer(edit connection, query))
@@ -59,5 +65,7 @@ fn run_line(edit connection: Connection, edit session: Session, line: Str) {
     }
   }
 
+  session.end_line(edit connection)
   if has_replied { connection.send(output + ['\n']) }
+  not is_displaced
 }

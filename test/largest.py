@@ -84,6 +84,16 @@ with server():
 with server(*scene_of(32)):
     fetch_promptly("FREQ:STOP 5 MHz;BAND 3 MHz")
 
+    # The work on a trace is a wait too, in which a script can go and another take over.
+    with socket.create_connection(("127.0.0.1", PORT), timeout=60) as gone:
+        gone.sendall(b"CALC:MARK:MAX;MAX;*OPC?\n")
+        time.sleep(0.1)
+        gone.sendall(b"*RST\n")
+        gone.shutdown(socket.SHUT_WR)
+        assert send("DISP:TRAC:Y:RLEV -1;RLEV?").read() == b"-1\n"
+        assert gone.makefile("rb").read() == b"1\n"
+    assert send("DISP:TRAC:Y:RLEV?").read() == b"-1\n"
+
 # And with each of them crossing the whole band during every point, whose slice is 10 filters wide.
 with server(*scene_of(32, drift={"to_hertz": 3_000_000_000, "ms": 0.01})):
     fetch_promptly("BAND 30 kHz;SWE:TIME 1")
