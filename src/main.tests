@@ -3,7 +3,7 @@
 import net
 import tasks
 import server/fakes
-import server/scenarios { checkpoint, close, send_sigterm, wait, write_bytes }
+import server/scenarios { checkpoint, close, send_sigterm, wait, write_bytes, write_bytes_until }
 import ./commands
 import ./hardware { Decibels }
 import ./helpers { setup_with }
@@ -1075,6 +1075,39 @@ test "the check is refused if the attenuator can't go 10 dB higher" with scenari
   with_server(() => {
     expect ask("a", "POW:ATT 61;MEAS:DIST?") == not_a_number
     expect next_error("a") == -221
+  })
+}
+
+// ## Scripts that wait for the same run
+
+test "a script doesn't wait for the whole of another's batch of runs" with scenarios {
+  with_server(() => {
+    batch = "{single};SWE:TIME 0.1\n{"INIT;*OPC?\n".repeat(100)}"
+    _ = tasks.all(
+      () => send_and_close_after(batch, 11s),
+      () => {
+        wait(250ms)
+        for line in ["*OPC?", "TRAC?", "HOLD:MAX?", "CALC:MARK:MAX;Y?"] {
+          reply =
+            write_bytes_until("b", "{line}\n", 300ms, so_far => so_far.bytes().ends_with("\n"))
+          expect reply.bytes().ends_with("\n")
+        }
+
+        expect next_error("b") == 0
+      },
+    )
+  })
+}
+
+test "a script gets the sweep that it waited for, though another then retunes" with scenarios {
+  with_server(() => {
+    _ = write_bytes("a", "{single};SWE:TIME 0.5;INIT;*WAI;FREQ:CENT 1 GHz\n", 100ms)
+    reply = ask("b", each("TRAC?;TRAC:PRE?", "HOLD:MAX?;PRE?"))
+    [levels, preamble] = reply.split(';').list() else panic("two replies")
+    expect numbers(levels).size == 1001 and preamble.starts_with("0,3000000000,1001,")
+    expect next_error("b") == 0
+    expect ask("b", "TRAC?") == not_a_number
+    expect next_error("b") == -230
   })
 }
 
