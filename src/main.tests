@@ -1111,6 +1111,47 @@ test "a script gets the sweep that it waited for, though another then retunes" w
   })
 }
 
+type FewSweeps = Int where 1 <= it <= 3
+type Meddlings = List<Meddling> where 1 <= it.size <= 3
+
+test "a run that ends undisturbed answers a waiting script, whatever another does next" (
+  waiting: Waiting,
+  source: commands.Source,
+  count: FewSweeps,
+  waits_first: Bool,
+  afterward: Meddlings,
+) with scenarios {
+  with_server(() => {
+    _ = ask("b", "CALC:SOUR {source.name};MARK:X 100 MHz;PEAK:THR -30")
+    _ = write_bytes("a", "{single};{three_tones};SWE:TIME 1;COUN {count};INIT\n", 10ms)
+    lines = [
+      ("b", "{waiting.command};CALC:MARK:X?;SYST:ERR?\n"),
+      ("a", "*WAI;{afterward.map(meddling => meddling.one).join(";")}\n"),
+    ]
+    for (name, line) in if waits_first { lines } else { [lines[1], lines[0]] } {
+      _ = write_bytes(name, line, 10ms)
+    }
+
+    // The distortion check has two sweeps of its own.
+    wait(if waiting is :distortion { 2s } else { count * 1s })
+    reply = write_bytes("b", "", 10ms).bytes().utf8_lossy()
+    marker = if waiting is :step { "101000000" } else { "100000000" }
+    answer = reply.strip_suffix("{marker};{no_error}\n") else panic("got {reply}")
+    match waiting {
+      :wai | :search | :step => expect answer == ""
+      :opc => expect answer == "1;"
+      :reading => expect answer == "-10;"
+      :peaks => expect answer == "2,100000000,-10,101000000,-10;"
+      :distortion => expect answer.count("REAL") == 2
+      :trace | :hold => {
+        expect numbers(answer.trim_suffix(";"))[500] == -10.0
+        preamble = ask("b", if waiting is :trace { "TRAC:PRE?" } else { "HOLD:PRE?" })
+        expect preamble.starts_with("95000000,105000000,1001,100000,1,25,0,1.")
+      }
+    }
+  })
+}
+
 // ## Clients that go quiet
 
 // Sends the text and closes the sending side, as netcat does. Returns all that comes back, and how
