@@ -16,6 +16,7 @@
 10. When `CALC:MARK:SET:RLEV` succeeds, the reference level reads back as the marker's level. When it fails, nothing changes but the error queue.
 11. Setting the reference level, in either way, never moves a marker or ends a search.
 12. A script that has gone never changes the instrument under one that took over while it waited.
+13. A sweep that ends undisturbed answers every script that was waiting for it.
 
 ## Other rules
 - All connections share the settings and the sweep. Each has its own error queue, data format, preambles, source, marker, excursion and threshold. `*RST` resets what's shared and the sender's own, apart from its errors.
@@ -26,12 +27,13 @@
 - Moving the reference level costs no script its sweeps, so long as the attenuation stays as it is. A finished trace or hold keeps its levels and preamble, a run that's under way goes on, and work on a hold isn't stopped or done again. It never begins a run where none is under way.
 - Any other change to the settings, such as the count, or an automatic attenuation that follows the reference level to a new value, discards the trace, and restarts an unfinished run from its first sweep. After a single run has ended, a change leaves nothing to fetch (-230) until `INIT`. Repeating a setting changes nothing.
 - `INIT`, and switching `INIT:CONT` either way, discard the trace and begin a run. `ABOR` gives up all of an unfinished single run, leaving nothing to fetch, and restarts a continuous one. It leaves a single run that has finished.
+- Once the sweep, run or hold that a command is waiting for is complete, the command is answered from it, whatever other scripts do next. That's for the one command, so the `Y?` of `CALC:MARK:MAX;Y?` may come after a change.
 - A hold's maximum and minimum are exactly those of its sweeps' traces, noise included. Its average is the mean of their milliwatts, to 0.002 dB.
-- While sweeps are continuous, each command takes the hold that's newest when it begins. So two fetches may be of different holds, which `HOLD:PRE?` shows.
+- While sweeps are continuous, each command takes the hold that's newest when it begins, or waits for the first. So two fetches may be of different holds, which `HOLD:PRE?` shows.
 - Only `HOLD:MAX?`, `HOLD:MIN?` and `HOLD:AVER?` change what `HOLD:PRE?` describes, and only `TRAC?` changes `TRAC:PRE?`. A search changes neither.
 - Searches, `CALC:MARK:Y?` and `CALC:PEAK?` use the source's levels, and wait and fail as fetching those would. Changing the source discards nothing. The distortion check ignores the source and the count.
 - With the built-in signals, a hold of 1000 sweeps of 1001 points is ready within two seconds of the last one's end, however long the instrument has been sweeping. Once a finished single run's hold has been read, no script's reading of it redoes the work.
-- With a heavy scene, a hold may take as long as fetching its sweeps one by one, and other scripts are answered meanwhile. That work stops within a few seconds if the hold is discarded, and the command then waits for the next hold or fails with -230. A shutdown stops it too.
+- With a heavy scene, which is one of more than five signals, a hold may take as long as fetching its sweeps one by one, and other scripts are answered meanwhile. If the hold is discarded, that work stops once it has had three seconds, and the command then waits for the next hold or fails with -230. With other scenes it's always finished. A shutdown stops it with any scene.
 - A search keeps the levels, excursion and threshold with which it began, until `CALC:MARK:MAX`, `CALC:MARK:X` or `*RST`. So a script can zoom in on each peak between steps. After `CALC:MARK:X`, the first step begins a search from there. If the marker is on a peak's top, which reaches as far as the trace stays within the excursion of the peak, that peak counts as visited. So a step can't be used to snap onto the peak under the marker.
 - `CALC:MARK:Y?` reads the newest levels, and not those with which a search began. So while sweeps are continuous, a drifting or pulsed signal that a search found may have gone. If the source changes during a search, it reads the new source, while the steps keep to the old levels.
 - `CALC:MARK:SET:RLEV` waits and fails as `CALC:MARK:Y?` would, and then acts as if the script had sent that level as the reference level. So one that's outside -130 to 20 dBm is refused with -222, and an automatic attenuation follows it.

@@ -73,6 +73,8 @@ print(len(ask("TRAC?").split(",")))  # 1001, from the same sweep
 
 All scripts share the settings and the run.
 
+**A run that ends answers everyone who was waiting for it,** whatever another script does next. The exception is a hold of more than five signals that takes over three seconds to work out, which is given up if it's discarded. A change before the end restarts the run, and the wait goes on.
+
 **A script that has gone can't spoil the next one.** A killed client can look like one that has only closed its sending side, as netcat does, so both are treated alike. If another script changes the shared settings or the run while such a client is waiting, none of its later commands may change them. Its connection is closed at the first that would, after the replies so far. Otherwise its commands all run, even if it was killed. So to be sure that yours do, keep the connection open until the last reply.
 
 The server can only go by a close that has reached it. It sees none if the client's machine is unplugged, or while the close is stuck behind more commands than the network's buffers hold.
@@ -183,6 +185,9 @@ Each point of a trace covers the frequencies that are nearest to it. Noise apart
 10. **Scripts that have gone.**
     - Proved: every command that changes the instrument goes through the check for such a script.
     - Only tested: that the check stops the right commands, and no others.
+11. **Waiting.**
+    - Proved: once the sweep, run or hold that a command is waiting for has had its time, that's the one which the command finds, however late it looks and whatever change it's then told of. A change before the end takes effect.
+    - Only tested: that each waiting command is told of each change, and that the work on a discarded hold goes on.
 
 **All of these rules rely on some things that are only tested:**
 - Reading commands and scenes, taking each command to the right rule, and writing replies.

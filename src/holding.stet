@@ -14,7 +14,10 @@ import ./waiting { Waiter }
 // With the widest filters, one core would take twice the time that's allowed for a thousand sweeps.
 const sweeps_at_once = 4
 
-// If the hold is discarded before it's ready, this goes on to the next, if one is coming.
+// How long a script goes on with a heavy scene's hold, even if that has been discarded.
+const assured_work = 3s
+
+// If the work on the hold is given up, this goes on to the next, if one is coming.
 pub fn newest(edit waiter: Waiter, edit connection: Connection, scene: Scene) -> Frozen<Hold> {
   claim if succeeds {
     Instrument.progress(_, :hold) returned :complete(result.first)
@@ -24,48 +27,65 @@ pub fn newest(edit waiter: Waiter, edit connection: Connection, scene: Scene) ->
   if not tasks.yield_now() { fail EndReason.aborted }
   loop {
     first = waiter.wait_for(edit connection, :hold) else fail Problem.no_trace
-    if find_or_work_out(edit waiter, edit connection, scene, first) is some(held) { return held }
+    job = Job(scene, first)
+    if find_or_work_out(edit waiter, edit connection, scene, job) is some(held) { return held }
   }
 }
 
-// Waits if another script is at work on the hold. Returns none if it's discarded meanwhile.
+// One script's wish for a complete hold.
+data Job { first: Sweep, assured_until: MonotonicTime }
+
+fn Job.new(scene: Scene, first: Sweep) -> Job {
+  claim result.first == first
+
+  Job {
+    first,
+    assured_until: Clock.monotonic() + if scene.is_heavy() { assured_work } else { forever },
+  }
+}
+
+fn Job.is_given_up(self) -> Bool {
+  Clock.monotonic() >= @assured_until and state.current().has_discarded(@first)
+}
+
+// Waits if another script is at work on the hold. Returns none if the job is given up.
 fn find_or_work_out(
   edit waiter: Waiter,
   edit connection: Connection,
   scene: Scene,
-  first: Sweep,
+  job: Job,
 ) -> Frozen<Hold>? {
-  claim if succeeds and result is some(held) { held.first == first }
+  claim if succeeds and result is some(held) { held.first == job.first }
 
   connection.flush()  // A script that isn't reading mustn't get stuck while it has the turn.
-  while not state.current().has_discarded(first) {
-    if Holds.last_kept() is some(held) and held.first == first { return held }
-    if Holds.take_turn(first) is some(_turn) {
-      held = Frozen.of(try work_out(edit waiter, edit connection, scene, first))
+  while not job.is_given_up() {
+    if Holds.kept().first_where(held => held.first == job.first) is some(found) { return found }
+    if Holds.take_turn(job.first) is some(_turn) {
+      held = Frozen.of(try work_out(edit waiter, edit connection, scene, job))
       Holds.keep(held)
       return held
     }
 
-    waiter.pause(edit connection, forever, () => not Holds.is_taken(first))
+    waiter.pause(edit connection, forever, () => not Holds.is_taken(job.first))
   }
 
   none
 }
 
-// Returns none if the hold is discarded meanwhile.
-fn work_out(edit waiter: Waiter, edit connection: Connection, scene: Scene, first: Sweep) -> Hold? {
-  claim if succeeds and result is some(held) { held.first == first }
+// Returns none if the job is given up.
+fn work_out(edit waiter: Waiter, edit connection: Connection, scene: Scene, job: Job) -> Hold? {
+  claim if succeeds and result is some(held) { held.first == job.first }
 
   waiter.check_connection(edit connection)
-  var tally = Tally(first)
+  var tally = Tally(job.first)
   while tally.remaining() > 0 {
     // One sweep of a heavy scene can take seconds, and longer on a busy machine, so it's cut short.
     traces = tasks.cancel_when(
       () => record_next(scene, tally),
-      () => waiter.watch(() => state.current().has_discarded(first)),
+      () => waiter.watch(() => job.is_given_up()),
     )
     waiter.check_connection(edit connection)
-    if state.current().has_discarded(first) { return none }
+    if job.is_given_up() { return none }
 
     // allow(slow-guard): `add` checks that each is the next sweep, which only looks up a filter.
     for shown in traces { tally.add(shown else fail EndReason.aborted) }

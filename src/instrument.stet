@@ -89,7 +89,7 @@ pub fn Instrument.progress(self, wanted: Wanted) -> Progress {
   :complete(Sweep { setup: @setup.for_sweep(), started: first + sweep_time * (finished - needed) })
 }
 
-spec fn micros_for(wanted: Wanted, setup: Setup) -> Int {
+pub spec fn micros_for(wanted: Wanted, setup: Setup) -> Int {
   setup.sweep_time().micros() * if wanted is :hold { setup.count } else { 1 }
 }
 

@@ -43,6 +43,9 @@ pub const built_in = Scene {
   ],
 }
 
+// A hold of the built-in signals takes seconds at most, and one of many more can take minutes.
+pub fn Scene.is_heavy(self) -> Bool { @signals.size > built_in.signals.size }
+
 pub fn milliwatts(level: Decibels) -> F64 { F64(10).pow(F64(level.units) / 10_000.0) }
 
 // The signals that are on at any time from `from` to `to`.

@@ -1,11 +1,20 @@
 // The one instrument that all connections share, and the clock that drives it.
-import shared_state { SharedState }
+import shared_state { SharedState, Table, Visitor }
 import tasks
-import ./instrument { Instrument }
+import ./awaited { Awaited }
+import ./instrument { Instrument, Wanted }
 
 pub shared port Shared = SharedState<State>
 
-pub type State { switched_on: MonotonicTime, instrument: Instrument, change_count: Int = 0 }
+pub type State {
+  switched_on: MonotonicTime,
+  instrument: Instrument,
+  change_count: Int = 0,
+  waits: Table<Int, Awaited> = Table(),  // one for each command that's waiting, by its ticket
+  last_ticket: Int = 0,
+}
+
+fn State.visit_tables(edit self, edit visitor: Visitor) { @waits.visit(edit visitor) }
 
 // A script that has lost the instrument to another has tried to change it.
 pub data Displaced {}
@@ -13,15 +22,14 @@ pub data Displaced {}
 pub const changed = tasks.Notify.new()
 
 pub fn new() -> SharedState<State> {
-  shared_state.new(State { switched_on: Clock.monotonic(), instrument: Instrument() })
+  shared_state.new(
+    State { switched_on: Clock.monotonic(), instrument: Instrument() },
+    State.visit_tables,
+  )
 }
 
 // A copy of the instrument as it is at this moment.
-pub fn current() -> Instrument {
-  var state = shared_state.read(Shared, stored => stored)
-  state.catch_up()
-  state.instrument
-}
+pub fn current() -> Instrument { shared_state.read(Shared, state => state.current()) }
 
 // How many commands have changed the settings or the run.
 pub fn change_count() -> Int { shared_state.read(Shared, state => state.change_count) }
@@ -29,17 +37,49 @@ pub fn change_count() -> Int { shared_state.read(Shared, state => state.change_c
 // Returns whether the command made a difference. A displaced script's may only make none.
 pub fn change<E>(is_displaced: Bool, operate: pure fn(edit Instrument) fails E) -> Bool {
   shared_state.change(Shared, (state, tx) => {
-    state.catch_up()
-    var operated = state.instrument
+    var operated = state.current()
     operate(edit operated)
     if operated.is_set_like(state.instrument) { return false }
     if is_displaced { fail Displaced {} }
 
     state.instrument = operated
     state.change_count += 1
+    for id in state.waits.keys() { state.waits.at_to_edit(id).follow(operated) }
     tx.wake_all(changed)
     true
   })
 }
 
-fn State.catch_up(edit self) { @instrument.advance_to(Clock.monotonic() - @switched_on) }
+// A command holds this for as long as it waits.
+pub unique type Ticket { id: Int } cleanup end_wait(id)
+
+pub fn begin_wait(wanted: Wanted) -> Ticket {
+  id = shared_state.change(Shared, (state, _) => {
+    state.last_ticket += 1
+    state.waits.put(state.last_ticket, Awaited(wanted, state.current()))
+    state.last_ticket
+  })
+
+  Ticket { id }
+}
+
+// The instrument as it is at this moment, or as it was when what's wanted became complete.
+pub fn Ticket.instrument(self) -> Instrument {
+  shared_state.read(Shared, state => {
+    var awaited = copy state.waits.at(@id)
+    awaited.advance_to(state.now())
+    awaited.instrument
+  })
+}
+
+fn end_wait(id: Int) {
+  shared_state.change(Shared, (state, _) => state.waits.remove(id))
+}
+
+fn State.now(self) -> Duration { Clock.monotonic() - @switched_on }
+
+fn State.current(self) -> Instrument {
+  var caught_up = @instrument
+  caught_up.advance_to(@now())
+  caught_up
+}

@@ -59,8 +59,9 @@ pub fn Waiter.wait_for(edit self, edit connection: Connection, wanted: Wanted) -
     Instrument.progress(_, wanted) returned :complete(sweep)
   }
 
+  ticket = state.begin_wait(wanted)
   loop {
-    instrument = state.current()
+    instrument = ticket.instrument()
     progress = instrument.progress(wanted)
     match progress {
       :complete(sweep) => return sweep
@@ -68,7 +69,7 @@ pub fn Waiter.wait_for(edit self, edit connection: Connection, wanted: Wanted) -
       :sweeping(until) => @pause(
         edit connection,
         until - instrument.now,
-        () => state.current().progress(wanted) != progress,
+        () => ticket.instrument().progress(wanted) != progress,
       )
     }
   }

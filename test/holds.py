@@ -108,6 +108,16 @@ with server():
         for level in range(-50, 0):
             assert other.ask(f"DISP:TRAC:Y:RLEV {level};HOLD:AVER?") == levels
 
+    # The largest hold is finished for those who waited, though it's discarded as its run ends.
+    script, crowd = Script(), [Script() for _ in range(5)]
+    script.ask(f"{SINGLE};SWE:POIN 10001;COUN 1000;INIT;*IDN?")
+    script.send("*WAI;SWE:POIN 1001")
+    for member in crowd:
+        member.send("HOLD:MAX?;PRE?")
+    [reply] = {member.read() for member in crowd}
+    levels, preamble = reply.split(";")
+    assert levels.count(",") == 10000 and preamble.startswith("0,3000000000,10001,")
+
     # A steady slope is the slowest shape to search. A line full of searches mustn't block others.
     # That includes a new script, even once the server has been busy for several seconds.
     slope = f"{SINGLE};SWE:POIN 10001;FREQ:CENT 97 MHz;SPAN 1 MHz;BAND 3 MHz"
@@ -132,7 +142,12 @@ with server("--scene", "scene.json"):
         with within(2):
             assert other.ask("SWE:COUN:CURR?") == "1000"
 
-    # A discarded hold is given up for the next.
+    # A little work on a discarded hold is still finished.
+    script.ask(f"{SINGLE};SWE:TIME 0.25;POIN 101;COUN 2;INIT;*IDN?")
+    script.send("*WAI;POW:ATT 1")
+    assert other.ask("HOLD:MAX?").count(",") == 100
+
+    # More is given up for the next hold.
     begin_heavy_work("ON")
     with within(5):
         other.send("SWE:POIN 101;COUN 2")
