@@ -1377,6 +1377,27 @@ test "a scene file replaces the built-in signals" with scenarios {
   )
 }
 
+test "a signal that drifts and pulses shows where it's on, and not where it's off" with scenarios {
+  (off_ms, on_at, off_at) = each(("1.9", "100 105 110", "120 180 200"), ("0.9", "105 195", ""))
+  signal = `{"hertz": 100000000, "dbm": -30, "drift": {"to_hertz": 200000000, "ms": 1},`
+    + ` "pulse": {"on_ms": 0.1, "off_ms": `
+    + off_ms
+    + "}}"
+  scenarios.run(
+    main,
+    settings: ["--listen", "127.0.0.1:8090", "--scene", "scene.json"],
+    files: [("scene.json", `{"signals": [` + signal + "]}")],
+    () => {
+      _ = ask("a", "{single};FREQ:STAR 50 MHz;STOP 250 MHz;SWE:TIME 3;INIT")
+      wait(3s)
+      for mhz in on_at.words() { expect_level(ask("a", "CALC:MARK:X {mhz} MHz;Y?"), -30.0) }
+      for mhz in off_at.words() {
+        expect numbers(ask("a", "CALC:MARK:X {mhz} MHz;Y?"))[0] < -62.0
+      }
+    },
+  )
+}
+
 // ## Signals that share a point
 
 // Each signal is steady, and is given as its frequency in kHz and its level in dBm.
