@@ -8,7 +8,7 @@ import ./trace { Sweep }
 // A crowd's signals are within a few filter widths of each other, and of similar strength.
 pub type Tenths = Int where -30 <= it <= 30  // of the filter's width
 type Weaker = Int where 0 <= it <= 12        // dB
-pub type Behavior = steady | pulsed | drifting(Tenths)
+pub type Behavior = steady | pulsed | drifting(Tenths) | both(Tenths)
 pub data Member { offset: Tenths, weaker: Weaker, behavior: Behavior }
 pub type Members = List<Member> where it.size <= 6
 
@@ -43,6 +43,11 @@ pub fn Member.signal(self, view: View, middle: Int, strongest: Decibels) -> Sign
     :drifting(to) => Signal {
       ..signal,
       drift: Drift { to_hertz: middle + to * tenth, time: view.time / 30 },
+    }
+    :both(to) => Signal {
+      ..signal,
+      drift: Drift { to_hertz: middle + to * tenth, time: view.time / 400 },
+      pulse: Pulse { on: view.time / 5000, off: view.time / 220 },
     }
   }
 }

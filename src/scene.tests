@@ -37,6 +37,33 @@ test "a pulse counts if it's on at any moment of the interval" (
     == List.filled_by(length, i => from + i).any(time => time % (on + off) < on)
 }
 
+type ManyQuarters = Int where 0 <= it <= 2000
+
+test "a signal that drifts and pulses reaches just as far as it does while it's on" (
+  hertz: Frequency,
+  to_hertz: Frequency,
+  time: u8,
+  on: Short,
+  off: Short,
+  from: u16,
+  length: ManyQuarters,
+) {
+  drift = Drift { to_hertz, time: (Int(time) + 1) * 1us }
+  signal = Signal { hertz, dbm: 0, drift, pulse: Pulse { on: on * 1us, off: off * 1us } }
+  var seen = List<F64>(), was_on = false
+  for moment in Int(from)..=from + length {
+    is_on = moment / 4 % (on + off) < on
+    if is_on or was_on {
+      seen.push(drift.frequency_at(F64(hertz), quarter_microseconds(moment)))
+    }
+
+    was_on = is_on
+  }
+
+  tone = signal.tone_during(quarter_microseconds(from), quarter_microseconds(from + length))
+  expect tone?.low == seen.min() and tone?.high == seen.max()
+}
+
 test "a scene is read from JSON" {
   text = `{"signals": [{"hertz": 1500000000, "dbm": -20.5, "drift": {"to_hertz": 7, "ms": 2000},`
     + ` "pulse": {"on_ms": 0.01, "off_ms": 1}}]}`

@@ -76,7 +76,14 @@ pub fn input_at(signals: [Signal], sweep: Sweep, point: Int) -> List<Tone> {
     var low = home, high = home
     if signal.drift is some(drift) {
       travel = F64(drift.to_hertz) - home
-      seen = shares_seen(ticks(drift.time, sweep), from, to).map(share => home + travel * share)
+      leg = ticks(drift.time, sweep)
+      shares = if signal.pulse is some(pulse) {
+        shares_while_on(leg, ticks(pulse.on, sweep), ticks(pulse.off, sweep), from, to)
+      } else {
+        shares_seen(leg, from, to)
+      }
+
+      seen = shares.map(share => home + travel * share)
       low = seen.min() else panic("a point has two ends")
       high = seen.max() else panic("a point has two ends")
     }
@@ -93,4 +100,20 @@ fn shares_seen(leg: i128, from: i128, to: i128) -> List<F64> {
   if from / (2 * leg) < to / (2 * leg) { shares.push(0.0) }
   if (from + leg) / (2 * leg) < (to + leg) / (2 * leg) { shares.push(1.0) }
   shares
+}
+
+// The same, for the times when its pulse is on. This goes through the point a pulse or a leg at a
+// time, whichever is longer, and stops once the two have come back into step.
+fn shares_while_on(leg: i128, on: i128, off: i128, from: i128, to: i128) -> List<F64> {
+  period = on + off
+  end = if max(leg, period) < to - from { min(to, from + 2 * leg * period) } else { to }
+  var at = from, shares = List<F64>()
+  loop {
+    if at % period >= on { at += period - at % period }
+    if at > end { return shares }
+    stop = min(max(at - at % period + on, at - at % leg + leg), end)
+    shares.append(shares_seen(leg, at, min(stop, stop - stop % period + on)))
+    if stop == end { return shares }
+    at = stop
+  }
 }

@@ -190,6 +190,26 @@ test "any signals read as the model says, under any settings" (
   }
 }
 
+type Micros = Int where 1 <= it <= 100_000
+data Burst { leg: Micros, on: Micros, off: Micros }
+
+// A point may hold part of a pulse, or millions.
+test "a signal that drifts and pulses reads as the model says, at any sweep time" (
+  burst: Burst,
+  time: hardware.SweepTime,
+  started: u32,
+) {
+  signal = Signal {
+    ..steady(100_000_000, -10),
+    drift: Drift { to_hertz: 200_000_000, time: burst.leg * 1us },
+    pulse: Pulse { on: burst.on * 1us, off: burst.off * 1us },
+  }
+
+  setup = setup_with([:stop(600_000_000), :points(101), :sweep_time(time), :attenuation(0)])
+  shown = record(Scene { signals: [signal] }, Sweep { setup, started: Int(started) * 1us })
+  for point in 0..101 by 4 { expect_as_modeled([signal], shown, point) }
+}
+
 // Both sweeps begin at the same time, so they have the same noise.
 test "adding a signal never lowers a point" (crowd: Crowd) {
   (signals, sweep) = (crowd.signals(), crowd.view.sweep())
