@@ -42,8 +42,9 @@
 - The mixer's products count toward that total even for a lone signal. So one that's within a few filter widths of 0 Hz, or that drifts far during one point, can read high where its own harmonics overlap it or each other.
 - An uncalibrated sweep makes the filter wider, and a signal's power lower, by the factor s(r) / s(0.4). Here r is span / (sweep time × width²), and s(r) is √(1 + (r × ln 4 / π)²). So a sweep that's barely too fast is marked before the error shows.
 - A pulsed signal counts in full if it's on at any time during a point, and a drifting one at every frequency that it covers then. It drifts smoothly, however narrow the filter or short the point.
+- One that both drifts and pulses counts from the lowest to the highest frequency at which it's on during the point, and its products are made from that range.
 - A scene's times are kept to 1 µs, and its frequencies can't have an exponent.
-- The largest scene, at 10,001 points, gives its trace within a few seconds.
+- The largest scene, at 10,001 points, gives its trace within a few seconds, at any sweep time.
 - Nothing follows the attenuation, and the span has no automatic mode.
 - The noise is -150 dBm/Hz plus the attenuation, give or take 2.5 dB. The mixer makes second- and third-order products of each signal and each pair, with intercepts of 55 and 15 dBm. It doesn't compress.
 - During one point, the mixer combines every frequency that one signal covers with every frequency that the other does. So two that move 1 MHz together within a point have a difference that's 2 MHz wide, and not a line.

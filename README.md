@@ -145,6 +145,8 @@ The built-in ones are steady at 100 and 101 MHz (-10 dBm) and at 103 MHz (-55 dB
 
 A drift takes `ms` each way, and repeats.
 
+A signal may both drift and pulse. During one point of a sweep, it then counts from the lowest to the highest frequency at which it's on, and so do its false signals. **If a point holds several pulses, the gaps between their frequencies are filled in.** To see those gaps, sweep so fast that a point holds at most one pulse, and take the maximum of many sweeps.
+
 Each point of a trace covers the frequencies that are nearest to it. Noise apart, it shows the most power that the filter passes at any one tuning among them, to within 0.05 dB. So a wide span shows steady signals as high as a narrow one does with the same filter, if both are calibrated.
 
 ## What's proved, and what's only tested

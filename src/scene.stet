@@ -57,7 +57,12 @@ fn Signal.tone_during(self, from: Instant, to: Instant) -> Tone? {
   // A pulse only switches on a whole microsecond, so the fractions make no difference to it.
   if @pulse is some(pulse) and not pulse.is_on_during(from.whole, to.whole) { return none }
   home = F64(@hertz)
-  (low, high) = @drift?.range_during(home, from, to) else (home, home)
+  (low, high) = match (@drift, @pulse) {
+    (none, _) => (home, home)
+    (some(drift), none) => drift.range_during(home, from, to)
+    (some(drift), some(pulse)) => drift.range_while_on(pulse, home, from, to)
+  }
+
   Tone { low, high, milliwatts: milliwatts(@dbm) }
 }
 
@@ -77,6 +82,62 @@ fn Drift.range_during(self, home: F64, from: Instant, to: Instant) -> (F64, F64)
   }
 
   (low, high)
+}
+
+// The pulse has to be on at some time from `from` to `to`.
+fn Drift.range_while_on(self, pulse: Pulse, home: F64, from: Instant, to: Instant) -> (F64, F64) {
+  period = pulse.on + pulse.off
+  latest = from.whole.round_down(period)
+  first = if from.whole < latest + pulse.on { latest } else { latest + period }
+  last = to.whole.round_down(period)
+
+  // The interval may cut its first and last pulses short, but those between them are whole.
+  outer = [first, last].map(
+    start => @range_during(
+      home,
+      if start <= from.whole { from } else { Instant { whole: start } },
+      if start + pulse.on > to.whole { to } else { Instant { whole: start + pulse.on } },
+    )
+  )
+  inner = @starts_nearest_turns(first + period, period, (last - first) / period - 1).map(
+    start => @range_during(home, Instant { whole: start }, Instant { whole: start + pulse.on })
+  )
+
+  var low = F64.infinity(), high = -F64.infinity()
+  for (lowest, highest) in outer + inner { (low, high) = (min(low, lowest), max(high, highest)) }
+  (low, high)
+}
+
+// One point may hold millions of pulses. Those that reach furthest begin nearest to one of the
+// drift's two turns, before it or after it. Returns how far into the drift's cycle they begin.
+fn Drift.starts_nearest_turns(
+  self,
+  first: Duration,
+  period: Duration,
+  count: Int,
+) -> List<Duration> {
+  if count <= 0 { return [] }
+  cycle = (@time * 2).micros()
+  [0, @time.micros()].flat_map(turn => {
+    after_turn = (first.micros() - turn).floor_mod(cycle)
+    (least, most) = remainder_range(after_turn, period.micros() % cycle, count, cycle)
+    [least, most].map(offset => (turn + offset) % cycle * 1us)
+  })
+}
+
+// The least and the greatest of (first + i × step) % modulus, for i in 0..count. It takes as few
+// calls as Euclid's algorithm does.
+fn remainder_range(first: Int, step: Int, count: Int, modulus: Int) -> (Int, Int) {
+  require 0 <= first < modulus and 0 <= step < modulus and count > 0
+
+  unwrapped = first + step * (count - 1)
+  (wraps, last) = (unwrapped / modulus, unwrapped % modulus)
+  if wraps == 0 { return (first, last) }
+
+  // Any other extreme is just after a wrap, or a step before that. From the last wrap back to the
+  // first, the values just after them are a sequence of the same kind, with `step` as its modulus.
+  (least, most) = remainder_range(last % step, modulus % step, wraps, step)
+  (min(first, least), max(last, most - step + modulus))
 }
 
 // Neither the time nor the frequency may be rounded. A signal that moved in steps would give the

@@ -64,6 +64,19 @@ test "a signal that drifts and pulses reaches just as far as it does while it's 
   expect tone?.low == seen.min() and tone?.high == seen.max()
 }
 
+test "the range of remainders is that of the whole sequence" {
+  modulus = each(1..=21)
+  for first in 0..modulus {
+    for step in 0..modulus {
+      for count in 1..=modulus + 1 {
+        all = List.filled_by(count, i => (first + i * step) % modulus)
+        (least, most) = remainder_range(first, step, count, modulus)
+        expect all.min() == least and all.max() == most
+      }
+    }
+  }
+}
+
 test "a scene is read from JSON" {
   text = `{"signals": [{"hertz": 1500000000, "dbm": -20.5, "drift": {"to_hertz": 7, "ms": 2000},`
     + ` "pulse": {"on_ms": 0.01, "off_ms": 1}}]}`

@@ -229,3 +229,16 @@ test "a lone signal reads exactly, wherever it lies in its slice" (view: View, p
   level = highest(record(Scene { signals: [signal] }, sweep).levels)
   expect level == level_of(swept_filter(sweep.setup).1)
 }
+
+// Each point holds up to twenty million pulses, and Fibonacci numbers are Euclid's slowest case.
+test "the slowest sweep doesn't go through a drifting signal's pulses one by one" {
+  (leg, off) = each((10s, 1us), (5473us, 6764us), (forever, 1us), (1us, forever))
+  signal = Signal {
+    ..steady(100_000_000, -30),
+    drift: Drift { to_hertz: 100_100_000, time: leg },
+    pulse: Pulse { on: 1us, off },
+  }
+
+  shown = sweep_of(List.filled(32, signal), [:points(101), :sweep_time(4000s)])
+  expect (shown.levels[50] > -15) == (off < forever)
+}

@@ -98,4 +98,9 @@ with server(*scene_of(32)):
 with server(*scene_of(32, drift={"to_hertz": 3_000_000_000, "ms": 0.01})):
     fetch_promptly("BAND 30 kHz;SWE:TIME 1")
 
+# And with each of them pulsed as well, fifty times in every point.
+drift, pulse = {"to_hertz": 3_000_000_000, "ms": 0.089}, {"on_ms": 0.001, "off_ms": 0.001}
+with server(*scene_of(32, drift=drift, pulse=pulse)):
+    fetch_promptly("BAND 30 kHz;SWE:TIME 1")
+
 assert subprocess.run(COMMAND + scene_of(33), timeout=10).returncode == 2
