@@ -935,6 +935,34 @@ test "the marker sets the reference level for everyone, from its own source" wit
   })
 }
 
+test "on the defaults, a finished run outlives the attenuation that follows the level"
+    with scenarios {
+  with_server(() => {
+    before = ask("a", "{single};INIT;CALC:MARK:MAX;TRAC?;TRAC:PRE?")
+    [levels, preamble] = before.split(';').list() else panic("two replies")
+    expect numbers(preamble)[5] == 20.0
+    expect ask("a", "{to_marker};POW:ATT?;SWE:COUN:CURR?") == "15;1"
+    expect ask("a", "TRAC?;TRAC:PRE?") == before
+    expect ask("a", "DISP:TRAC:Y:RLEV -10;TRAC?;TRAC:PRE?") == before
+    expect ask("b", "HOLD:MAX?;PRE?") == "{before},1"
+
+    expect ask("a", "INIT;TRAC?") != levels and numbers(ask("a", "TRAC:PRE?"))[5] == 10.0
+    expect next_error("a") == 0
+    expect ask("a", "POW:ATT 30;TRAC?") == not_a_number
+    expect next_error("a") == -230
+  })
+}
+
+test "a sweep that's under way begins again when the attenuation follows the level" with scenarios {
+  with_server(() => {
+    line = "{single};INIT:CONT {each("ON", "OFF")};SWE:TIME 1;INIT;TRAC?;TRAC:PRE?\n"
+    _ = write_bytes("a", line, 500ms)
+    _ = write_bytes("b", "DISP:TRAC:Y:RLEV -10\n", 10ms)
+    expect write_bytes("a", "", 950ms).bytes().is_empty()
+    expect write_bytes("a", "", 100ms).bytes().contains(";0,3000000000,1001,3000000,1,10,0,")
+  })
+}
+
 test "a search goes on while the reference level follows it" with scenarios {
   with_server(() => {
     _ = ask("a", "{single};{three_tones};POW:ATT 25;CALC:MARK:PEAK:THR -60;INIT;CALC:MARK:MAX")
