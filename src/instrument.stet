@@ -129,8 +129,10 @@ pub fn Instrument.apply(edit self, change: Change) fails Problem {
   // A change that's refused, or that repeats a setting, doesn't cost anyone their trace.
   claim if fails or @setup == old @setup { self == old self }
 
-  // Nor does the reference level in itself. Any other change leaves nothing to fetch.
-  claim if change is :reference_level(_) and @setup.attenuation() == (old @setup).attenuation() {
+  // Nor does the reference level, unless it moves the attenuation during a run. Any other change
+  // leaves nothing to fetch.
+  claim if change is :reference_level(_)
+      and (@setup.attenuation() == (old @setup).attenuation() or not (old self).is_sweeping()) {
     has_same_sweeps(old self, self)
   } else if @setup != old @setup {
     @current_count() == 0

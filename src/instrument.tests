@@ -64,7 +64,11 @@ fn Model.change(edit self, change: Change) {
   before = @setup
   @setup.apply(change)
   if @setup == before { return }
-  if change is :reference_level(_) and in_force(@setup) == in_force(before) { return }
+  if change is :reference_level(_)
+      and (@under_way is none or in_force(@setup) == in_force(before)) {
+    return
+  }
+
   @finished = []
   if @under_way is not none { @restart() }
 }
