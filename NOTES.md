@@ -1,7 +1,7 @@
 # Notes
 
 ## Open questions
-- **Should a finished single run outlive a reference level that moves the automatic attenuation?** It doesn't. That's a change of attenuation, which is in both preambles and shows in the levels, so it discards as any other change does. A run that's under way has to begin again, by rules 3 and 8, but a finished one could be kept, with its old attenuation. It matters, since after `*RST` even `DISP:TRAC:Y:RLEV -10` moves the attenuation, from 20 to 10 dB. For now, a script keeps its sweeps by fixing the attenuation before the run.
+None.
 
 ## Rules that must always hold
 1. A setting that I fixed stays as I set it, until someone sets it again, puts it back on automatic or resets the instrument.
@@ -17,6 +17,7 @@
 11. Setting the reference level, in either way, never moves a marker or ends a search.
 12. A script that has gone never changes the instrument under one that took over while it waited.
 13. A sweep that ends undisturbed answers every script that was waiting for it.
+14. A trace's or hold's preamble always gives the settings under which it was swept.
 
 ## Other rules
 - All connections share the settings and the sweep. Each has its own error queue, data format, preambles, source, marker, excursion and threshold. `*RST` resets what's shared and the sender's own, apart from its errors.
@@ -24,8 +25,9 @@
 - Center and span, and start and stop, are two views of one setting. Setting one of a pair keeps the other, or is refused with -221. So to move up the band, set the stop first.
 - A sweep may hang over either end of the band, since moving the center never narrows the span.
 - A single run is as many sweeps as the count, back to back. The hold is the finished run, or that many of the newest sweeps while they're continuous. Whatever discards the trace discards the hold.
-- Moving the reference level costs no script its sweeps, so long as the attenuation stays as it is. A finished trace or hold keeps its levels and preamble, a run that's under way goes on, and work on a hold isn't stopped or done again. It never begins a run where none is under way.
-- Any other change to the settings, such as the count, or an automatic attenuation that follows the reference level to a new value, discards the trace, and restarts an unfinished run from its first sweep. After a single run has ended, a change leaves nothing to fetch (-230) until `INIT`. Repeating a setting changes nothing.
+- Moving the reference level never costs a script a finished single run. Its trace and hold keep their levels and preambles, `SWE:COUN:CURR?` stays, and work on the hold isn't stopped or done again. An automatic attenuation still follows, for the next run. It never begins a run where none is under way.
+- A run that's under way, single or continuous, goes on in the same way if the attenuation stays as it is. If the attenuation follows, it begins again.
+- Any other change to the settings, such as the count, discards the trace, and restarts an unfinished run from its first sweep. After a single run has ended, a change leaves nothing to fetch (-230) until `INIT`. Repeating a setting changes nothing.
 - `INIT`, and switching `INIT:CONT` either way, discard the trace and begin a run. `ABOR` gives up all of an unfinished single run, leaving nothing to fetch, and restarts a continuous one. It leaves a single run that has finished.
 - Once the sweep, run or hold that a command is waiting for is complete, the command is answered from it, whatever other scripts do next. That's for the one command, so the `Y?` of `CALC:MARK:MAX;Y?` may come after a change.
 - A hold's maximum and minimum are exactly those of its sweeps' traces, noise included. Its average is the mean of their milliwatts, to 0.002 dB.

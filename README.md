@@ -58,16 +58,16 @@ print(ask("CALC:PEAK?"))  # The maximum has one, at about 1090 MHz and -30 dBm.
 
 ## Moving the reference level
 
-To give a plot a sensible top, find a peak and set the reference level to it. That costs no script its sweeps, whether they're finished or under way:
+To give a plot a sensible top, find a peak and set the reference level to it. That costs no script a single run that has finished:
 
 ```python
-send("*RST;INIT:CONT OFF;FREQ:CENT 100 MHz;SPAN 10 MHz;POW:ATT:AUTO OFF;INIT")
+send("*RST;INIT:CONT OFF;FREQ:CENT 100 MHz;SPAN 10 MHz;INIT")
 send("CALC:MARK:MAX;SET:RLEV")
 print(ask("DISP:TRAC:Y:RLEV?"))  # -10
 print(len(ask("TRAC?").split(",")))  # 1001, from the same sweep
 ```
 
-**Fix the attenuation before the run,** as this does. An automatic one follows the reference level. If it moves, that's a change of attenuation, which discards the sweeps as any other change does.
+An automatic attenuation follows the reference level, and the next run uses it. The finished run keeps the old one, as its preambles show. **A run that's under way begins again if the attenuation moves,** and continuous sweeps are always under way. To keep those, fix the attenuation first.
 
 ## Several scripts at once
 
@@ -163,7 +163,7 @@ Each point of a trace covers the frequencies that are nearest to it. Noise apart
    - Proved: a sweep counts as uncalibrated exactly when it's too fast for its filter. That never happens with an automatic filter, nor with an automatic sweep time unless even 4000 s is too fast.
    - Only tested: that a calibrated sweep reads true, and an uncalibrated one low and wide.
 4. **Traces.**
-   - Proved: a trace from `TRAC?` has a level for each point, all from one complete sweep under one set of settings, whatever other scripts do meanwhile. Only the reference level may have moved during it, and only if the attenuation didn't follow. `TRAC:PRE?` is given that same sweep to describe.
+   - Proved: a trace from `TRAC?` has a level for each point, all from one complete sweep under one set of settings, whatever other scripts do meanwhile. Only the reference level may have moved during it, and only if the attenuation didn't follow. `TRAC:PRE?` is given that same sweep to describe, with the settings that were in force from its start to its end.
    - Only tested: that it's the newest sweep.
 5. **Levels.** These are only tested, by comparing generated scenes and settings with a slow, separate model. The model takes the mixer's false signals from the program, and those have tests of their own.
 6. **Peaks,** in a trace or a hold.
@@ -180,7 +180,7 @@ Each point of a trace covers the frequencies that are nearest to it. Noise apart
    - Checked on every call: that a hold has exactly its count of sweeps, in a row, and that the minimum ≤ the average ≤ the maximum. The proofs rely on these checks, and the connection would be closed if one failed.
    - Only tested: that the hold's traces are the ones that `TRAC?` shows, that each `HOLD` query picks the right one of the three, and that the average is within 0.002 dB. So is the work on a hold: its speed, and when it's shared, kept or stopped.
 9. **The reference level.**
-   - Proved: if the attenuation stays as it is, moving the reference level keeps the finished sweeps and the hold, and makes nobody wait longer for the rest. Any other change to the settings in rule 1 discards the finished sweeps. No change to them begins a run if none is under way.
+   - Proved: if no run is under way, or the attenuation stays as it is, moving the reference level keeps the finished sweeps and the hold, and makes nobody wait longer for the rest. Any other change to the settings in rule 1 discards the finished sweeps. No change to them begins a run if none is under way.
    - Proved: `CALC:MARK:SET:RLEV` sets the reference level to the level that it read from the marker, and only refuses one that's outside -130 to 20 dBm. If it queues an error, it changes nothing else.
    - Proved: neither way of setting the reference level moves a marker or ends a search.
    - Only tested: that `CALC:MARK:SET:RLEV` reads, waits and fails as `CALC:MARK:Y?` does.

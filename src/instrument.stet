@@ -13,22 +13,39 @@ pub type Instrument {
   pub readonly is_continuous: Bool = true,
   pub readonly now: Duration = 0s,
 
-  // When the run of sweeps began, whether it's single or continuous. It's none if there's no sweep
-  // under this setup, either finished or under way.
-  run_started: Duration? = 0s,
+  // The run of sweeps, whether it's single or continuous, and finished or under way. It's none if
+  // there's nothing to fetch, and nothing is coming.
+  run: Run? = Run { started: 0s, setup: Setup() },
 
-  // When the setup last changed, apart from a reference level that left the attenuation alone.
-  setup_changed: ProofOnly<Duration> = proof_only(0s),
+  // The settings that were in force at every moment so far.
+  past: ProofOnly<List<Stretch>> = proof_only([]),
 }
-  claim 0s <= @setup_changed <= @now
-  claim if @run_started is some(started) { @setup_changed <= started <= @now }
+  claim @now >= 0s and every stretch in @past { stretch.until <= @now }
 
-  claim every pub method {
-    @now >= old @now
-      and @setup_changed
-        == if @setup.can_keep_sweeps_of(old @setup) { old @setup_changed } else { @now }
+  // A run's settings are those that were in force for as long as it was under way.
+  claim if @run is some(run) {
+    0s <= run.started <= @now
+      and @setup.differs_only_in_level_from(run.setup)
+      and (has_ended(run, @is_continuous, @now) or @setup.for_sweep() == run.setup.for_sweep())
+      and every stretch in @past {
+        stretch.until <= run.started
+          or has_ended(run, @is_continuous, stretch.from)
+          or stretch.setup.for_sweep() == run.setup.for_sweep()
+      }
   }
+
+  claim every pub method except [advance_to] { @now == old @now and @past == old @past }
   claim every pub method except [apply, reset] { @setup == old @setup }
+
+// A finished run outlives the reference level, and so the automatic attenuation too. That's why it
+// has its own copy of the settings.
+data Run { started: Duration, setup: Setup }
+
+data Stretch { from: Duration, until: Duration, setup: Setup }
+
+spec fn has_ended(run: Run, is_continuous: Bool, time: Duration) -> Bool {
+  not is_continuous and time.micros() - run.started.micros() >= micros_for(:hold, run.setup)
+}
 
 // What a script can wait for: one sweep, or a hold, which is as many as the count in a row.
 pub type Wanted = sweep | hold
@@ -39,30 +56,42 @@ pub fn Instrument.new() -> Instrument { Instrument {} }
 
 pub fn Instrument.advance_to(edit self, now: Duration) {
   require now >= @now
+  claim @now == now
+  claim @past == old @past + [Stretch { from: old @now, until: now, setup: @setup }]
 
+  @past = proof_only(@past + [Stretch { from: @now, until: now, setup: @setup }])
   @now = now
 }
 
 // Whether the two have the same settings and the same run.
 pub fn Instrument.is_set_like(self, other: Instrument) -> Bool {
-  @setup == other.setup
-    and @is_continuous == other.is_continuous
-    and @run_started == other.run_started
+  @setup == other.setup and @is_continuous == other.is_continuous and @run == other.run
 }
 
 // Returns the newest complete sweep, or the first sweep of the newest complete hold, or else when
 // there will be one.
 pub fn Instrument.progress(self, wanted: Wanted) -> Progress {
-  // Each sweep has run to its end, and no setting that shapes it has changed since the first began.
+  // Each sweep has run to its end, and its settings were in force from the first one's start to the
+  // last one's end.
   claim if result is :complete(sweep) {
-    sweep.setup == @setup.for_sweep()
-      and sweep.started >= @setup_changed
-      and @now.micros() - sweep.started.micros() >= micros_for(wanted, sweep.setup)
+    end = sweep.started.micros() + micros_for(wanted, sweep.setup)
+    sweep.started >= 0s and @now.micros() >= end and every stretch in @past {
+      stretch.until <= sweep.started
+        or stretch.from.micros() >= end
+        or stretch.setup.for_sweep() == sweep.setup
+    }
+  }
+
+  // Those settings still are, unless a single run has ended and then the reference level has moved.
+  claim if result is :complete(sweep) and sweep.setup != @setup.for_sweep() {
+    @run is some(run)
+      and has_ended(run, @is_continuous, @now)
+      and sweep.setup == run.setup.for_sweep()
+      and @setup.differs_only_in_level_from(run.setup)
   }
 
   // Sweeps that have had their time are never held back.
-  claim if @run_started is some(started)
-      and (@now - started).micros() >= micros_for(wanted, @setup) {
+  claim if @run is some(run) and (@now - run.started).micros() >= micros_for(wanted, @setup) {
     result is :complete(_)
   }
 
@@ -74,10 +103,10 @@ pub fn Instrument.progress(self, wanted: Wanted) -> Progress {
 
   // In single mode, the hold is the run itself, however long ago it ended.
   claim if wanted is :hold and not @is_continuous and result is :complete(sweep) {
-    @run_started == sweep.started
+    @run?.started == sweep.started
   }
 
-  first = @run_started else return :idle
+  run = @run else return :idle
   needed = match wanted {
     :sweep => 1
     :hold => @setup.count
@@ -85,8 +114,11 @@ pub fn Instrument.progress(self, wanted: Wanted) -> Progress {
 
   sweep_time = @setup.sweep_time()
   finished = @finished_sweeps()
-  if finished < needed { return :sweeping(first + sweep_time * needed) }
-  :complete(Sweep { setup: @setup.for_sweep(), started: first + sweep_time * (finished - needed) })
+  if finished < needed { return :sweeping(run.started + sweep_time * needed) }
+  :complete(Sweep {
+    setup: run.setup.for_sweep(),
+    started: run.started + sweep_time * (finished - needed),
+  })
 }
 
 pub spec fn micros_for(wanted: Wanted, setup: Setup) -> Int {
@@ -96,8 +128,8 @@ pub spec fn micros_for(wanted: Wanted, setup: Setup) -> Int {
 // Whether the run of a sweep that was once complete has been discarded. Any later run began after
 // that sweep had ended.
 pub fn Instrument.has_discarded(self, sweep: Sweep) -> Bool {
-  first = @run_started else return true
-  first > sweep.started
+  run = @run else return true
+  run.started > sweep.started
 }
 
 // How many sweeps have finished since the run began, up to the count.
@@ -111,15 +143,15 @@ pub fn Instrument.current_count(self) -> Int {
 }
 
 fn Instrument.finished_sweeps(self) -> Int {
-  first = @run_started else return 0
-  fitted = (@now - first).micros() / @setup.sweep_time().micros()
+  run = @run else return 0
+  fitted = (@now - run.started).micros() / @setup.sweep_time().micros()
   if @is_continuous { fitted } else { min(fitted, @setup.count) }
 }
 
 fn Instrument.is_sweeping(self) -> Bool { @is_continuous or @progress(:hold) is :sweeping(_) }
 
 // A change discards the trace, and a run that's under way begins again. The reference level is the
-// exception, unless it moves the attenuation.
+// exception, unless it moves the attenuation during a run.
 pub fn Instrument.apply(edit self, change: Change) fails Problem {
   claim if succeeds { has_taken_effect(change, old @setup, @setup) }
   claim keeps_what_was_fixed(change, old @setup, @setup)
@@ -143,9 +175,10 @@ pub fn Instrument.apply(edit self, change: Change) fails Problem {
 
   var changed = @setup
   changed.apply(change)
-  if not changed.can_keep_sweeps_of(@setup) {
-    @run_started = if @is_sweeping() { @now } else { none }
-    @setup_changed = proof_only(@now)
+  if @is_sweeping() {
+    if not changed.can_keep_sweeps_of(@setup) { @run = Run { started: @now, setup: changed } }
+  } else if not changed.differs_only_in_level_from(@setup) {
+    @run = none
   }
 
   @setup = changed
@@ -160,22 +193,21 @@ spec fn has_same_sweeps(was: Instrument, now: Instrument) -> Bool {
 }
 
 pub fn Instrument.reset(edit self) {
-  if not Setup().can_keep_sweeps_of(@setup) { @setup_changed = proof_only(@now) }
   @setup = Setup()
   @is_continuous = true
-  @run_started = @now
+  @run = Run { started: @now, setup: @setup }
 }
 
 // Discards the trace, so that the next one to be fetched was swept after this.
-pub fn Instrument.initiate(edit self) { @run_started = @now }
+pub fn Instrument.initiate(edit self) { @run = Run { started: @now, setup: @setup } }
 
 // Gives up all of the run that's under way. A continuous one begins again.
 pub fn Instrument.abort(edit self) {
-  if @is_continuous { @run_started = @now } else if @is_sweeping() { @run_started = none }
+  if @is_continuous { @initiate() } else if @is_sweeping() { @run = none }
 }
 
 // Either way, a switch begins a run, so that the trace which is left to fetch is a fresh one.
 pub fn Instrument.set_continuous(edit self, is_on: Bool) {
-  if is_on != @is_continuous { @run_started = @now }
+  if is_on != @is_continuous { @initiate() }
   @is_continuous = is_on
 }

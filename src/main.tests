@@ -876,7 +876,8 @@ test "continuous sweeps go on after the reference level, and not after the atten
   })
 }
 
-test "a reference level that moves the attenuation is a change of attenuation" with scenarios {
+test "a reference level that moves the attenuation restarts a run, until that has finished"
+    with scenarios {
   with_server(() => {
     _ = ask("a", "{single};{three_tones};SWE:TIME 10;COUN 3;INIT")
     wait(25s)
@@ -886,8 +887,11 @@ test "a reference level that moves the attenuation is a change of attenuation" w
     expect numbers(ask("a", "HOLD:MAX?")).size == 1001
     expect numbers(ask("a", "HOLD:PRE?"))[5] == 30.0
 
-    // Going back to the old attenuation doesn't bring the run back.
-    expect ask("b", "DISP:TRAC:Y:RLEV 0;RLEV 1.667;TRAC?") == not_a_number
+    held = ask("a", "HOLD:MAX?;PRE?")
+    expect ask("b", "DISP:TRAC:Y:RLEV 0;POW:ATT?;SWE:COUN:CURR?;HOLD:MAX?;PRE?") == "25;3;{held}"
+
+    // Any other change discards it, even one that goes back to the run's own attenuation.
+    expect ask("b", "{each("POW:ATT 30", "POW:ATT:AUTO OFF")};TRAC?") == not_a_number
     expect next_error("b") == -230
   })
 }
@@ -983,13 +987,13 @@ test "a search goes on while the reference level follows it" with scenarios {
 test "an automatic attenuation follows the marker's level, and the search goes on" with scenarios {
   with_server(() => {
     _ = ask("a", "{single};{three_tones};CALC:MARK:PEAK:THR -60;INIT;CALC:MARK:MAX")
-    before = ask("a", "CALC:MARK:X?")
+    (before, levels) = (ask("a", "CALC:MARK:X?"), ask("a", "TRAC?"))
     level = ask("a", "CALC:MARK:Y?")
     set: Text = each(to_marker, "DISP:TRAC:Y:RLEV {level}")
     expect ask("a", "{set};{ask_reference};POW:ATT?;CALC:MARK:X?") == "{level};15;{before}"
     expect [before, step("a", "NEXT")].sorted() == ["100000000", "101000000"]
     expect step("a", "NEXT") == "103000000"
-    expect ask("a", "SYST:ERR?;TRAC?") == "{no_error};{not_a_number}"
+    expect ask("a", "SYST:ERR?;TRAC?") == "{no_error};{levels}"
   })
 }
 

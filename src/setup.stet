@@ -148,8 +148,16 @@ pub fn Setup.can_keep_sweeps_of(self, earlier: Setup) -> Bool {
     == (reads_alike(self, earlier)
       and every setting: Linked { @is_automatic(setting) == earlier.is_automatic(setting) })
 
+  @differs_only_in_level_from(earlier) and @attenuation() == earlier.attenuation()
+}
+
+// Whether every choice is the same, apart from the reference level.
+pub fn Setup.differs_only_in_level_from(self, earlier: Setup) -> Bool {
+  claim if result {
+    @count == earlier.count and @sweep_time() == earlier.sweep_time()
+  }
+
   self == Setup { ..earlier, reference_level: @reference_level }
-    and @attenuation() == earlier.attenuation()
 }
 
 // Every value in a preamble is the same.
