@@ -129,6 +129,7 @@ fn Drift.starts_nearest_turns(
 // calls as Euclid's algorithm does.
 fn remainder_range(first: Int, step: Int, count: Int, modulus: Int) -> (Int, Int) {
   require 0 <= first < modulus and 0 <= step < modulus and count > 0
+  decreases modulus
 
   unwrapped = first + step * (count - 1)
   (wraps, last) = (unwrapped / modulus, unwrapped % modulus)
@@ -136,6 +137,7 @@ fn remainder_range(first: Int, step: Int, count: Int, modulus: Int) -> (Int, Int
 
   // Any other extreme is just after a wrap, or a step before that. From the last wrap back to the
   // first, the values just after them are a sequence of the same kind, with `step` as its modulus.
+  // allow(deep-input): The modulus halves in every two calls.
   (least, most) = remainder_range(last % step, modulus % step, wraps, step)
   (min(first, least), max(last, most - step + modulus))
 }
