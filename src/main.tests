@@ -159,6 +159,22 @@ test "a refused value changes nothing" with scenarios {
   })
 }
 
+const ask_edges = "FREQ:STAR?;STOP?"
+
+test "a start and a stop together can move the sweep up or down the band" with scenarios {
+  with_server(() => {
+    _ = ask("a", "{single};FREQ:CENT 1 GHz;SPAN 1 MHz")
+    expect ask("a", "FREQ:STAR 2 GHz;STOP 2.1 GHz;{ask_edges}") == "2000000000;2100000000"
+    expect ask("a", "FREQ:STOP 110 MHz;STAR 90 MHz;{ask_edges}") == "90000000;110000000"
+    expect next_error("a") == 0
+
+    expect ask("a", "FREQ:STAR 2 GHz;{ask_edges}") == "90000000;110000000"
+    expect [next_error("a"), next_error("a")] == [-221, 0]
+    expect ask("a", "FREQ:STAR 2 GHz;STOP 1 GHz;{ask_edges}") == "90000000;1000000000"
+    expect [next_error("a"), next_error("a")] == [-221, 0]
+  })
+}
+
 test "scripts that change different settings at once lose none of them" with scenarios {
   with_server(() => {
     lines = ["FREQ:STAR 1 MHz", "FREQ:STOP 2 MHz", "BAND 100"]
