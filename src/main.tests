@@ -175,6 +175,53 @@ test "a start and a stop together can move the sweep up or down the band" with s
   })
 }
 
+// An edge is this many times 50 Hz, so two may be too close to make a sweep, or just far enough.
+type Fifties = Int where -1 <= it <= 8
+type Tuning = start(Fifties) | stop(Fifties) | blank | other | new_line
+type Tunings = List<Tuning> where it.size <= 10
+
+// The start, the stop and the errors that these leave, by the README's rule.
+fn tuned(tunings: [Tuning]) -> (Int, Int, List<Int>) {
+  var start = 3, stop = 5, errors = List<Int>()
+  var left = tunings.filter(tuning => tuning is not :blank)
+  while not left.is_empty() {
+    if left is [:start(low), :stop(high), ..] | [:stop(high), :start(low), ..]
+        and 0 <= low <= high - 2 {
+      (start, stop) = (low, high)
+      left.remove_range(0, 2)
+      continue
+    }
+
+    match left.remove(0) {
+      :start(-1) | :stop(-1) => errors.push(-222)
+      :start(low) => if low <= stop - 2 { start = low } else { errors.push(-221) }
+      :stop(high) => if high >= start + 2 { stop = high } else { errors.push(-221) }
+      else => {}
+    }
+  }
+
+  (50 * start, 50 * stop, errors)
+}
+
+test "any starts and stops leave the sweep that a plain model does" (tunings: Tunings)
+    with scenarios {
+  with_server(() => {
+    _ = ask("a", "FREQ:STOP 250\nFREQ:STAR 150")
+    commands = tunings.map(tuning => match tuning {
+      :start(low) => "FREQ:STAR {50 * low}"
+      :stop(high) => "FREQ:STOP {50 * high}"
+      :blank => " "
+      :other => "FORM ASC"
+      :new_line => "\n"
+    })
+
+    _ = ask("a", commands.join(";"))
+    (start, stop, errors) = tuned(tunings)
+    expect ask("b", ask_edges) == "{start};{stop}"
+    for code in errors + [0] { expect next_error("a") == code }
+  })
+}
+
 test "scripts that change different settings at once lose none of them" with scenarios {
   with_server(() => {
     lines = ["FREQ:STAR 1 MHz", "FREQ:STOP 2 MHz", "BAND 100"]
