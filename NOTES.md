@@ -22,7 +22,7 @@ None.
 ## Other rules
 - All connections share the settings and the sweep. Each has its own error queue, data format, preambles, source, marker, excursion and threshold. `*RST` resets what's shared and the sender's own, apart from its errors.
 - A value that's out of range, or a filter width that doesn't exist, is refused and not adjusted. Extra digits are rounded off: to 1 Hz, 1 µs, 1 dB of attenuation, a whole sweep, and 0.001 for levels and the marker.
-- Center and span, and start and stop, are two views of one setting. Setting one of a pair keeps the other, or is refused with -221. So to move up the band, set the stop first.
+- Center and span, and start and stop, are two views of one setting. Setting one of a pair keeps the other, or is refused with -221. A start and a stop that are next to each other on a line, and together make a valid sweep, are one change. They're paired from the left, and an empty command doesn't part them.
 - A sweep may hang over either end of the band, since moving the center never narrows the span.
 - A single run is as many sweeps as the count, back to back. The hold is the finished run, or that many of the newest sweeps while they're continuous. Whatever discards the trace discards the hold.
 - Moving the reference level never costs a script a finished single run. Its trace and hold keep their levels and preambles, `SWE:COUN:CURR?` stays, and work on the hold isn't stopped or done again. An automatic attenuation still follows, for the next run. It never begins a run where none is under way.

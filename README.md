@@ -104,6 +104,8 @@ Add `?` to a setting to read it.
 | `CALCulate:MARKer:PEAK:EXCursion`, the fall on both sides of a peak | 0.001 to 200 dB | 6 |
 | `CALCulate:MARKer:PEAK:THReshold`, the lowest peak | -200 to 200 dBm | -200 |
 
+**To move the sweep, send the start and the stop next to each other on one line,** in either order, as in `FREQ:STAR 2 GHz;STOP 2.1 GHz`. If together they make a valid sweep, both take effect, wherever it was before. Otherwise each is taken alone, and keeps the other edge where it is. So a lone start is refused with -221 unless it's at least 100 Hz below the stop.
+
 | Command | What it does |
 |-|-|
 | `*IDN?`, `*RST` | Identifies the instrument, or resets it |
@@ -153,9 +155,9 @@ Each point of a trace covers the frequencies that are nearest to it. Noise apart
 
 1. **Fixed settings.** This covers the settings that shape a sweep, the count and the reference level.
    - Proved: a setting that's accepted reads back as it was set. Every other one stays where it was fixed, or stays on automatic, except that the center and span move with the start and stop, and the other way round.
-   - Proved: a value that's in range is accepted, unless it's a start or a stop that would put the span or the center out of range. Then nothing changes.
+   - Proved: a value that's in range is accepted, unless it's a lone start or stop that would put the span or the center out of range. Then nothing changes.
    - Proved: no query changes a setting, and no command does but `*RST` and those that set one.
-   - Only tested: the sweep mode, the data format, the source and the marker's settings.
+   - Only tested: which starts and stops on a line are paired. So are the sweep mode, the data format, the source and the marker's settings.
 2. **Automatic settings.**
    - Proved: the filter, the sweep time and the attenuation follow the three rules under "How the settings are linked".
    - Only tested: the figures for each filter's noise, on which the attenuation's rule relies, and that the distortion then vanishes from a trace.

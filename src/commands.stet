@@ -6,12 +6,12 @@ import ./hardware {
 import ./hold { Statistic }
 import ./peaks { Excursion, Threshold }
 import ./scpi { Statement, read_number }
-import ./setup { Change, Linked }
+import ./setup { Change, Edges, Linked }
 import ./trace { Hertz }
 import ./transfer { ByteOrder, Encoding }
 
 // A query has a reply, and an action has none.
-pub type Command = query(Query) | action(Action)
+pub type Command = query(Query) | action(Action) | invalid(Problem)
 
 pub type Query = setting(Setting) | reading(Reading)
 
@@ -90,16 +90,44 @@ pub table Event       | pattern: Str {
   marker_to_reference | "CALCulate:MARKer1:SET:RLEVel"
 }
 
+// Returns a line's commands, up to the first that can't be read. A start and a stop that are next
+// to each other become one command, if together they make a valid sweep.
+pub fn parse_line(line: Str) -> List<Command> {
+  var parser = Parser(), parsed = List<Command>()
+  for text in line.split(';') {
+    if text.is_blank() { continue }
+    command: Command = parser.parse(text) catch problem { :invalid(problem) }
+    if parsed.last() is some(previous) and edges_of(previous, command) is some(edges) {
+      parsed[parsed.size - 1] = :action(:change(:edges(edges)))
+    } else {
+      parsed.push(command)
+    }
+
+    if command is :invalid(problem) and problem.ends_line() { break }
+  }
+
+  parsed
+}
+
+fn edges_of(first: Command, second: Command) -> Edges? {
+  (:action(:change(one)), :action(:change(other))) = (first, second) else return none
+  match (one, other) {
+    (:start(start), :stop(stop)) | (:stop(stop), :start(start))
+      if stop - start >= hardware.min_span => Edges { start, stop }
+    else => none
+  }
+}
+
 // Reads the commands of one line, in order.
-pub type Parser {
+type Parser {
   branch: List<Text> = [],  // the previous command's keywords, without the last
 }
 
-pub fn Parser.new() -> Parser { Parser {} }
+fn Parser.new() -> Parser { Parser {} }
 
 // As in SCPI, `FREQ:CENT 1e9;SPAN 1e6` looks for SPAN beside CENT. But a command is looked for at
 // the root first, so the colon in `FORM:BORD SWAP;:TRAC?` may always be left out.
-pub fn Parser.parse(edit self, text: Str) -> Command {
+fn Parser.parse(edit self, text: Str) -> Command {
   statement = scpi.split_statement(text)
   is_whole =
     statement.is_from_root or find_header(statement.keywords, statement.is_query) is not none

@@ -25,11 +25,15 @@ pub type Setup {
 // The settings that can be left on automatic.
 pub type Linked = filter | sweep_time | attenuation
 
+// A start and a stop that make a valid sweep, whatever the sweep was before.
+pub data Edges { start: Frequency, stop: Frequency } where stop - start >= hardware.min_span
+
 pub type Change =
   | center(Frequency)
   | span(Span)
   | start(Frequency)
   | stop(Frequency)
+  | edges(Edges)
   | points(PointCount)
   | count(SweepCount)
   | reference_level(ReferenceLevel)
@@ -183,6 +187,7 @@ pub fn Setup.apply(edit self, change: Change) fails Problem {
     :span(span) => @span = span
     :start(start) => @set_edges(start, @stop())
     :stop(stop) => @set_edges(@start(), stop)
+    :edges(edges) => @set_edges(edges.start, edges.stop)
     :points(points) => @points = points
     :count(count) => @count = count
     :reference_level(level) => @reference_level = level
@@ -212,6 +217,7 @@ pub spec fn has_taken_effect(change: Change, was: Setup, now: Setup) -> Bool {
     :span(span) => now.span == span
     :start(start) => now.start() == start
     :stop(stop) => now.stop() == stop
+    :edges(edges) => now.start() == edges.start and now.stop() == edges.stop
     :points(points) => now.points == points
     :count(count) => now.count == count
     :reference_level(level) => now.reference_level == level
@@ -230,6 +236,7 @@ pub spec fn keeps_what_was_fixed(change: Change, was: Setup, now: Setup) -> Bool
     :span(_) => now.center == was.center
     :start(_) => now.stop() == was.stop()
     :stop(_) => now.start() == was.start()
+    :edges(_) => true
     else => now.center == was.center and now.span == was.span
   }
 
@@ -251,7 +258,7 @@ pub spec fn keeps_what_was_automatic(change: Change, was: Setup, now: Setup) -> 
   }
 }
 
-// Only an edge can be refused, and only if it would put the span or the center out of range.
+// Only a lone edge can be refused, and only if it would put the span or the center out of range.
 pub spec fn is_refused(change: Change, was: Setup) -> Bool {
   match change {
     :start(start) => not is_in_range(start, was.stop())

@@ -1,7 +1,7 @@
 // Handles one connection: it reads each line, runs its commands, and sends their replies.
 import tasks
 import server/listener { Connection }
-import ./commands { Parser }
+import ./commands
 import ./errors { Problem }
 import ./scene { Scene }
 import ./session { Session }
@@ -37,25 +37,22 @@ pub fn handle_connection(edit connection: Connection, scene: Scene) {
 // The replies to a line's queries make one line, with semicolons between them. Returns false if
 // the connection has to close, since its script has been displaced.
 fn run_line(edit connection: Connection, edit session: Session, line: Str) -> Bool {
-  var parser = Parser(), output = List<u8>(), has_replied = false, is_displaced = false
+  var output = List<u8>(), has_replied = false, is_displaced = false
   session.begin_line()
-  for text in line.split(';') {
-    if text.is_blank() { continue }
-    {
-      match parser.parse(text) {
-        :action(action) => session.perform(edit connection, action) catch Displaced(_) {
-          is_displaced = true
-          break
-        }
-        :query(query) => {
-          if has_replied { output.push(';') }
-          output.append(session.answer(edit connection, query))
-          has_replied = true
-        }
+  for command in commands.parse_line(line) {
+    match command {
+      :invalid(problem) => session.report(problem)
+      :action(action) => {
+        session.perform(edit connection, action) catch Problem(problem) { session.report(problem) }
+      } catch Displaced(_) {
+        is_displaced = true
+        break
       }
-    } catch Problem(problem) {
-      session.report(problem)
-      if problem.ends_line() { break }
+      :query(query) => {
+        if has_replied { output.push(';') }
+        output.append(session.answer(edit connection, query))
+        has_replied = true
+      }
     }
 
     // One line can ask for hundreds of traces.
