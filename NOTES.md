@@ -1,7 +1,8 @@
 # Notes
 
 ## Open questions
-None.
+- **Is a script cut off if it only closes after the other's change?** It is, if it still has commands left from that wait, since rule 12 asks for that. The ticket could also be read as covering just a client that had already closed.
+- **Which scenes are heavy, so that the work on a discarded hold may stop?** Those of more than five signals, which is what the built-in one has. Going by time alone would also stop the largest holds of the built-in signals, which take several seconds.
 
 ## Rules that must always hold
 1. A setting that I fixed stays as I set it, until someone sets it again, puts it back on automatic or resets the instrument.

@@ -73,7 +73,7 @@ An automatic attenuation follows the reference level, and the next run uses it. 
 
 All scripts share the settings and the run.
 
-**A run that ends answers everyone who was waiting for it,** whatever another script does next. The exception is a hold of more than five signals that takes over three seconds to work out, which is given up if it's discarded. A change before the end restarts the run, and the wait goes on.
+**A run that ends answers everyone who was waiting for it,** whatever another script does next. The exception is for scenes of more than five signals, where a hold that takes over three seconds to work out is given up if it's discarded. A change before the end restarts the run, and the wait goes on.
 
 **A script that has gone can't spoil the next one.** A killed client can look like one that has only closed its sending side, as netcat does, so both are treated alike. If another script changes the shared settings or the run while such a client is waiting, none of its later commands may change them. Its connection is closed at the first that would, after the replies so far. Otherwise its commands all run, even if it was killed. So to be sure that yours do, keep the connection open until the last reply.
 
@@ -191,7 +191,7 @@ Each point of a trace covers the frequencies that are nearest to it. Noise apart
     - Only tested: that the check stops the right commands, and no others.
 11. **Waiting.**
     - Proved: once the sweep, run or hold that a command is waiting for has had its time, that's the one which the command finds, however late it looks and whatever change it's then told of. A change before the end takes effect.
-    - Only tested: that each waiting command is told of each change, and that the work on a discarded hold goes on.
+    - Only tested: that each waiting command is told of each change and answered from what it finds, and that the work on a discarded hold goes on.
 
 **All of these rules rely on some things that are only tested:**
 - Reading commands and scenes, taking each command to the right rule, and writing replies.
