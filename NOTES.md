@@ -1,8 +1,7 @@
 # Notes
 
 ## Open questions
-- **Is a script cut off if it only closes after the other's change?** It is, if it still has commands left from that wait, since rule 12 asks for that. The ticket could also be read as covering just a client that had already closed.
-- **Which scenes are heavy, so that the work on a discarded hold may stop?** Those of more than five signals, which is what the built-in one has. Going by time alone would also stop the largest holds of the built-in signals, which take several seconds.
+There are none.
 
 ## Rules that must always hold
 1. A setting that I fixed stays as I set it, until someone sets it again, puts it back on automatic or resets the instrument.
@@ -30,12 +29,13 @@
 - A run that's under way, single or continuous, goes on in the same way if the attenuation stays as it is. If the attenuation follows, it begins again.
 - Any other change to the settings, such as the count, discards the trace, and restarts an unfinished run from its first sweep. After a single run has ended, a change leaves nothing to fetch (-230) until `INIT`. Repeating a setting changes nothing.
 - `INIT`, and switching `INIT:CONT` either way, discard the trace and begin a run. `ABOR` gives up all of an unfinished single run, leaving nothing to fetch, and restarts a continuous one. It leaves a single run that has finished.
+- `*OPC?` and `*WAI` don't wait while sweeps are continuous. But if one is already waiting when another script makes them continuous, it goes on until a count of those sweeps has finished, and `ABOR` then starts that count again.
 - Once the sweep, run or hold that a command is waiting for is complete, the command is answered from it, whatever other scripts do next. That's for the one command, so the `Y?` of `CALC:MARK:MAX;Y?` may come after a change.
 - A hold's maximum and minimum are exactly those of its sweeps' traces, noise included. Its average is the mean of their milliwatts, to 0.002 dB.
 - While sweeps are continuous, each command takes the hold that's newest when it begins, or waits for the first. So two fetches may be of different holds, which `HOLD:PRE?` shows.
 - Only `HOLD:MAX?`, `HOLD:MIN?` and `HOLD:AVER?` change what `HOLD:PRE?` describes, and only `TRAC?` changes `TRAC:PRE?`. A search changes neither.
 - Searches, `CALC:MARK:Y?` and `CALC:PEAK?` use the source's levels, and wait and fail as fetching those would. Changing the source discards nothing. The distortion check ignores the source and the count.
-- With the built-in signals, a hold of 1000 sweeps of 1001 points is ready within two seconds of the last one's end, however long the instrument has been sweeping. Once a finished single run's hold has been read, no script's reading of it redoes the work.
+- With the built-in signals, a hold of 1000 sweeps of 1001 points is ready within two seconds of the last one's end, however long the instrument has been sweeping. Those two seconds don't allow for other scripts' holds, which share the same cores. Once a finished single run's hold has been read, no script's reading of it redoes the work.
 - With a heavy scene, which is one of more than five signals, a hold may take as long as fetching its sweeps one by one, and other scripts are answered meanwhile. If the hold is discarded, that work stops once it has had three seconds, and the command then waits for the next hold or fails with -230. With other scenes it's always finished. A shutdown stops it with any scene.
 - A search keeps the levels, excursion and threshold with which it began, until `CALC:MARK:MAX`, `CALC:MARK:X` or `*RST`. So a script can zoom in on each peak between steps. After `CALC:MARK:X`, the first step begins a search from there. If the marker is on a peak's top, which reaches as far as the trace stays within the excursion of the peak, that peak counts as visited. So a step can't be used to snap onto the peak under the marker.
 - `CALC:MARK:Y?` reads the newest levels, and not those with which a search began. So while sweeps are continuous, a drifting or pulsed signal that a search found may have gone. If the source changes during a search, it reads the new source, while the steps keep to the old levels.
