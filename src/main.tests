@@ -159,6 +159,14 @@ test "a refused value changes nothing" with scenarios {
   })
 }
 
+test "extra digits are rounded off" with scenarios {
+  with_server(() => {
+    _ = ask("a", "{single};POW:ATT 7.5;SWE:COUN 2.5;TIME 1.0004 ms;DISP:TRAC:Y:RLEV -10.0004")
+    expect ask("a", "POW:ATT?;SWE:COUN?;TIME?;DISP:TRAC:Y:RLEV?") == "8;3;0.001;-10"
+    expect next_error("a") == 0
+  })
+}
+
 const ask_edges = "FREQ:STAR?;STOP?"
 
 test "a start and a stop together can move the sweep up or down the band" with scenarios {
@@ -172,6 +180,29 @@ test "a start and a stop together can move the sweep up or down the band" with s
     expect [next_error("a"), next_error("a")] == [-221, 0]
     expect ask("a", "FREQ:STAR 2 GHz;STOP 1 GHz;{ask_edges}") == "90000000;1000000000"
     expect [next_error("a"), next_error("a")] == [-221, 0]
+  })
+}
+
+test "a start and a stop that repeat the sweep keep its trace, and a query parts such a pair"
+    with scenarios {
+  with_server(() => {
+    before = ask("a", "{single};FREQ:CENT 100 MHz;SPAN 10 MHz;INIT;TRAC?;TRAC:PRE?")
+    expect ask("a", "FREQ:STOP 105 MHz;STAR 95 MHz;TRAC?;TRAC:PRE?") == before
+    expect next_error("a") == 0
+
+    expect ask("a", "FREQ:STAR 2 GHz;STAR?;STOP 2.1 GHz;STAR?;STOP?")
+      == "95000000;95000000;2100000000"
+    expect [next_error("a"), next_error("a")] == [-221, 0]
+  })
+}
+
+test "a sweep may hang over the end of the band" with scenarios {
+  with_server(() => {
+    expect ask("a", "{single};FREQ:CENT 100 MHz;STAR?;STOP?") == "-1400000000;1600000000"
+    _ = ask("a", "INIT;TRAC?")
+    expect ask("a", "TRAC:PRE?").starts_with("-1400000000,1600000000,1001,")
+    expect ask("a", "FREQ:STAR 0;CENT?;SPAN?") == "800000000;1600000000"
+    expect next_error("a") == 0
   })
 }
 
@@ -449,6 +480,17 @@ test "*OPC? and *WAI wait for a single sweep, unless it's aborted" with scenario
   })
 }
 
+test "a waiting *OPC? goes on for a count of sweeps once they're made continuous" with scenarios {
+  with_server(() => {
+    expect ask("a", "{single};SWE:TIME 10;COUN 3;INIT;*OPC?") == ""
+    wait(24s)
+    expect ask("b", "INIT:CONT ON;*OPC?") == "1"
+    wait(28s)
+    expect ask("a", "") == ""
+    expect ask("a", "") == "1"
+  })
+}
+
 test "a shutdown doesn't wait for a long sweep" with scenarios {
   with_server(() => {
     expect ask("a", "SWE:TIME 4000;{each("TRAC?", "HOLD:MAX?")}") == ""
@@ -561,6 +603,17 @@ test "a hold catches the pulsed signal, in either format" with scenarios {
       expect block.size == 4011 and block.starts_with("#44004")
       for point, level in levels { expect F32(level).bits() == block.be32(6 + 4 * point) }
     }
+  })
+}
+
+test "a binary hold follows the script's byte order" with scenarios {
+  with_server(() => {
+    levels = numbers(ask("a", "{single};SWE:POIN 101;COUN 3;INIT;HOLD:AVER?"))
+    block = write_bytes("a", "FORM REAL,32;FORM:BORD SWAP;HOLD:AVER?\n", 1s).bytes()
+    expect levels.size == 101
+    expect block.size == 410 and block.starts_with("#3404") and block.ends_with("\n")
+    for point, level in levels { expect F32(level).bits() == block.le32(5 + 4 * point) }
+    expect next_error("a") == 0
   })
 }
 
@@ -1166,6 +1219,22 @@ test "a change during the check doesn't spoil it" with scenarios {
   })
 }
 
+test "ABOR gives up the run, and doesn't stop the check" with scenarios {
+  with_server(() => {
+    line = "{single};{overdriven};SWE:TIME 0.5;INIT;MEAS:DIST?\n"
+    start = Clock.monotonic()
+    _ = write_bytes("a", line, 200ms)
+    _ = write_bytes("b", "ABOR\n", 10ms)
+    wait(start + 980ms - Clock.monotonic())
+    expect write_bytes("a", "", 10ms).bytes().is_empty()
+    reply = write_bytes("a", "", 40ms).bytes().utf8_lossy()
+    expect reply.starts_with("5,") and reply.count("REAL") == 3 and reply.count("DISTORTION") == 2
+
+    expect ask("a", "TRAC?") == not_a_number
+    expect [next_error("a"), next_error("a"), next_error("b")] == [-230, 0, 0]
+  })
+}
+
 test "the check is refused if the attenuator can't go 10 dB higher" with scenarios {
   with_server(() => {
     expect ask("a", "POW:ATT 61;MEAS:DIST?") == not_a_number
@@ -1278,6 +1347,15 @@ test "it waits for no more than a minute, however many sweeps it asks for" with 
     (reply, took) = send_and_listen("*IDN?\n{line}\n*IDN?\n")
     expect reply == "{identity}\n"
     expect 60s <= took < 60_100ms
+  })
+}
+
+test "a last line with no line ending is ignored" with scenarios {
+  with_server(() => {
+    _ = ask("b", single)
+    (reply, took) = send_and_listen("*IDN?\nFREQ:CENT 1 GHz;CENT?")
+    expect reply == "{identity}\n" and took < 1s
+    expect ask("b", "FREQ:CENT?;SYST:ERR?") == "1500000000;{no_error}"
   })
 }
 
@@ -1470,6 +1548,15 @@ test "a scene file replaces the built-in signals" with scenarios {
     files: [("scene.json", `{"signals": [{"hertz": 2400000000, "dbm": -5}]}`)],
     () => { expect ask("a", "CALC:PEAK?") == "1,2400000000,-5" },
   )
+}
+
+test "an empty scene has no peaks, though the marker finds its highest noise" with scenarios {
+  with_signals([], () => {
+    expect ask("a", "{single};{three_tones};INIT;CALC:PEAK?;MEAS:DIST?") == "0;0"
+    expect -75.0 <= numbers(ask("a", "CALC:MARK:MAX;Y?"))[0] <= -72.5
+    expect ask("a", "CALC:MARK:MAX:NEXT;CALC:MARK:X?") == not_a_number
+    expect [next_error("a"), next_error("a"), next_error("a")] == [-200, -200, 0]
+  })
 }
 
 test "a signal that drifts and pulses shows where it's on, and not where it's off" with scenarios {
