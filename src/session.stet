@@ -1,4 +1,6 @@
 // Carries out one connection's commands, and keeps what belongs to that connection alone.
+part cut_off
+
 import cores
 import server/listener { Connection, EndReason }
 import ./commands { Action, Event, Query, Reading, Setting, Source }
@@ -21,6 +23,7 @@ pub type Session {
   scene: Scene,
   errors: ErrorQueue = ErrorQueue(),
   waiter: Waiter = Waiter(),
+  standing: Standing = Standing {},
   encoding: Encoding = :ascii,
   byte_order: ByteOrder = :big_endian,
   fetched: Sweep? = none,       // the sweep behind the last trace that was sent
@@ -31,12 +34,6 @@ pub type Session {
 }
 
 pub fn Session.new(scene: Scene) -> Session { Session { scene } }
-
-pub fn Session.begin_line(edit self) { @waiter.begin_line() }
-
-pub fn Session.end_line(edit self, edit connection: Connection) {
-  @waiter.end_line(edit connection)
-}
 
 pub fn Session.report(edit self, problem: Problem) { @errors.add(problem) }
 
@@ -50,7 +47,7 @@ pub fn Session.perform(edit self, edit connection: Connection, action: Action) {
   claim before Instrument.reset(_) { action == :event(:reset) }
 
   // No command skips the check for a script that has gone.
-  claim never uses state.change except [Waiter.change]
+  claim never uses state.change except [Session.change_instrument]
 
   // A search goes on until the script moves the marker itself, and it only steps as it's told to.
   claim is_marker_command(action) or @marker == old @marker
@@ -64,9 +61,9 @@ pub fn Session.perform(edit self, edit connection: Connection, action: Action) {
 
   match action {
     :event(event) => @handle(edit connection, event)
-    :change(change) => @waiter.change(edit connection, instrument => instrument.apply(change))
+    :change(change) => @change_instrument(edit connection, instrument => instrument.apply(change))
     :continuous(is_on) =>
-      @waiter.change(edit connection, instrument => instrument.set_continuous(is_on))
+      @change_instrument(edit connection, instrument => instrument.set_continuous(is_on))
     :encoding(encoding) => @encoding = encoding
     :byte_order(order) => @byte_order = order
     :source(source) => @source = source
@@ -93,12 +90,12 @@ fn Session.handle(edit self, edit connection: Connection, event: Event) {
   match event {
     :clear_errors => @errors = ErrorQueue()
     :reset => {
-      @waiter.change(edit connection, instrument => instrument.reset())
-      self = Session { scene: @scene, errors: @errors, waiter: @waiter }
+      @change_instrument(edit connection, instrument => instrument.reset())
+      self = Session { scene: @scene, errors: @errors, waiter: @waiter, standing: @standing }
     }
     :wait => @finish_single_run(edit connection)
-    :initiate => @waiter.change(edit connection, instrument => instrument.initiate())
-    :abort => @waiter.change(edit connection, instrument => instrument.abort())
+    :initiate => @change_instrument(edit connection, instrument => instrument.initiate())
+    :abort => @change_instrument(edit connection, instrument => instrument.abort())
     :highest_point => {
       @marker = Marker.off()  // If there's no trace, the last search's answer mustn't be read.
       @marker = Marker.at_highest(@source_trace(edit connection), @criteria)
@@ -249,10 +246,10 @@ fn Session.set_reference_to_marker(edit self, edit connection: Connection) {
   }
 
   // Either way, the script keeps all that's its own.
-  claim identical(self, Session { ..old self, waiter: @waiter })
+  claim identical(self, Session { ..old self, waiter: @waiter, standing: @standing })
 
   level = ReferenceLevel.of(@marker_level(edit connection)) else fail Problem.out_of_range
-  @waiter.change(edit connection, instrument => instrument.apply(:reference_level(level)))
+  @change_instrument(edit connection, instrument => instrument.apply(:reference_level(level)))
 }
 
 fn Session.list_peaks(edit self, edit connection: Connection) -> Text {

@@ -16,9 +16,6 @@ pub type State {
 
 fn State.visit_tables(edit self, edit visitor: Visitor) { @waits.visit(edit visitor) }
 
-// A script that has lost the instrument to another has tried to change it.
-pub data Displaced {}
-
 pub const changed = tasks.Notify.new()
 
 pub fn new() -> SharedState<State> {
@@ -34,13 +31,20 @@ pub fn current() -> Instrument { shared_state.read(Shared, state => state.curren
 // How many commands have changed the settings or the run.
 pub fn change_count() -> Int { shared_state.read(Shared, state => state.change_count) }
 
-// Returns whether the command made a difference. A displaced script's may only make none.
-pub fn change<E>(is_displaced: Bool, operate: pure fn(edit Instrument) fails E) -> Bool {
+// Tries a command on a copy of the instrument.
+pub fn would_change<E>(operate: pure fn(edit Instrument) fails E) -> Bool {
+  before = current()
+  var operated = copy before
+  operate(edit operated)
+  not operated.is_set_like(before)
+}
+
+// Returns whether the command made a difference.
+pub fn change<E>(operate: pure fn(edit Instrument) fails E) -> Bool {
   shared_state.change(Shared, (state, tx) => {
     var operated = state.current()
     operate(edit operated)
     if operated.is_set_like(state.instrument) { return false }
-    if is_displaced { fail Displaced {} }
 
     state.instrument = operated
     state.change_count += 1

@@ -4,8 +4,7 @@ import server/listener { Connection }
 import ./commands
 import ./errors { Problem }
 import ./scene { Scene }
-import ./session { Session }
-import ./state { Displaced }
+import ./session { LineOutcome, Session }
 
 const max_line_size = 4096
 const max_held_output = 64 << 10
@@ -28,41 +27,49 @@ pub fn handle_connection(edit connection: Connection, scene: Scene) {
   loop {
     connection.mark_idle()  // A shutdown doesn't wait for a connection that is between requests.
     match connection.read_line(max_line_size).into_text() {
-      some(line) => if not run_line(edit connection, edit session, line) { return }
+      some(line) => if run_line(edit connection, edit session, line) is :cut_off { return }
       none => session.report(:invalid_character)
     }
   }
 }
 
-// The replies to a line's queries make one line, with semicolons between them. Returns false if
-// the connection has to close, since its script has been displaced.
-fn run_line(edit connection: Connection, edit session: Session, line: Str) -> Bool {
-  var output = List<u8>(), has_replied = false, is_displaced = false
-  session.begin_line()
+// The replies to a line's queries make one line, with semicolons between them. A script that's cut
+// off still gets those so far.
+fn run_line(edit connection: Connection, edit session: Session, line: Str) -> LineOutcome {
+  var replies = Replies {}
+  outcome = session.guard_line(
+    edit connection,
+    (guarded, client) => run_commands(edit client, edit guarded, line, edit replies),
+  )
+  if replies.has_any { connection.send(replies.unsent + ['\n']) }
+  outcome
+}
+
+type Replies { unsent: List<u8> = [], has_any: Bool = false }
+
+fn run_commands(
+  edit connection: Connection,
+  edit session: Session,
+  line: Str,
+  edit replies: Replies,
+) {
   for command in commands.parse_line(line) {
     match command {
       :invalid(problem) => session.report(problem)
-      :action(action) => {
-        session.perform(edit connection, action) catch Problem(problem) { session.report(problem) }
-      } catch Displaced(_) {
-        is_displaced = true
-        break
+      :action(action) => session.perform(edit connection, action) catch Problem(problem) {
+        session.report(problem)
       }
       :query(query) => {
-        if has_replied { output.push(';') }
-        output.append(session.answer(edit connection, query))
-        has_replied = true
+        if replies.has_any { replies.unsent.push(';') }
+        replies.unsent.append(session.answer(edit connection, query))
+        replies.has_any = true
       }
     }
 
     // One line can ask for hundreds of traces.
-    if output.size > max_held_output {
-      connection.send(output)
-      output.clear()
+    if replies.unsent.size > max_held_output {
+      connection.send(replies.unsent)
+      replies.unsent.clear()
     }
   }
-
-  session.end_line(edit connection)
-  if has_replied { connection.send(output + ['\n']) }
-  not is_displaced
 }

@@ -1,5 +1,4 @@
-// Holds a connection's commands back until a sweep has had its time, and stops a client that has
-// gone meanwhile from undoing what another script has set up.
+// Holds a connection's commands back until a sweep has had its time.
 import tasks
 import server/listener { Connection, EndReason }
 import ./instrument { Instrument, Wanted }
@@ -9,45 +8,12 @@ import ./trace { Sweep }
 // A client that has closed its sending side may still be reading, as netcat is, or may have left.
 const patience_after_close = 1m
 
-pub type Waiter {
-  closed_at: MonotonicTime? = none,
-
-  // The instrument's count of changes when this line began, or after the line's latest change.
-  // Other scripts only run while this one waits, so that's when any more were made.
-  changes_seen: Int = 0,
-
-  // Whether this line was already queued when an earlier one was overtaken.
-  was_overtaken: Bool = false,
-}
+pub type Waiter { closed_at: MonotonicTime? = none }
 
 pub fn Waiter.new() -> Waiter { Waiter {} }
 
-pub fn Waiter.begin_line(edit self) { @changes_seen = state.change_count() }
-
-// A client that sends a line after this was still there when its wait ended, so it starts afresh.
-pub fn Waiter.end_line(edit self, edit connection: Connection) {
-  if not @is_overtaken() { return }
-  @was_overtaken = @has_closed(edit connection) or connection.buffered_size() > 0
-}
-
-// Every command that may change the instrument goes through here.
-pub fn Waiter.change<E>(
-  edit self,
-  edit connection: Connection,
-  operate: pure fn(edit Instrument) fails E,
-) {
-  is_displaced = @is_overtaken() and @has_closed(edit connection)
-  if state.change(is_displaced, operate) {
-    @changes_seen = state.change_count()
-    @was_overtaken = false
-  }
-}
-
-// Whether another script changed the instrument while this one waited, and this one hasn't since.
-fn Waiter.is_overtaken(self) -> Bool { @was_overtaken or state.change_count() != @changes_seen }
-
 // This looks again, since the connection isn't watched while a trace is worked out.
-fn Waiter.has_closed(edit self, edit connection: Connection) -> Bool {
+pub fn Waiter.has_closed(edit self, edit connection: Connection) -> Bool {
   @listen(edit connection, 0s, () => false)
   @closed_at is not none
 }
