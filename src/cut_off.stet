@@ -33,7 +33,8 @@ pub fn Session.guard_line(
 
   // A client that sends a line after this was still there when its wait ended, so it starts afresh.
   if @standing.is_overtaken() {
-    @standing.was_overtaken = @waiter.has_closed(edit connection) or connection.buffered_size() > 0
+    @standing.was_overtaken =
+      @presence.has_closed(edit connection) or connection.buffered_size() > 0
   }
 
   :finished
@@ -45,7 +46,7 @@ fn Session.change_instrument<E>(
   edit connection: Connection,
   operate: pure fn(edit Instrument) fails E,
 ) {
-  if @standing.is_overtaken() and @waiter.has_closed(edit connection) {
+  if @standing.is_overtaken() and @presence.has_closed(edit connection) {
     if state.would_change(operate) { fail CutOff {} }
   } else if state.change(operate) {
     @standing = Standing { changes_seen: state.change_count() }

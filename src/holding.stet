@@ -6,10 +6,11 @@ import ./errors { Problem }
 import ./hold { Hold, Tally }
 import ./hold_cache { Holds }
 import ./instrument { Instrument }
+import ./presence { Presence }
 import ./scene { Scene }
 import ./state
 import ./trace { Sweep, Trace }
-import ./waiting { Waiter }
+import ./waiting
 
 // With the widest filters, one core would take twice the time that's allowed for a thousand sweeps.
 const sweeps_at_once = 4
@@ -18,7 +19,7 @@ const sweeps_at_once = 4
 const assured_work = 3s
 
 // If the work on the hold is given up, this goes on to the next, if one is coming.
-pub fn newest(edit waiter: Waiter, edit connection: Connection, scene: Scene) -> Frozen<Hold> {
+pub fn newest(edit presence: Presence, edit connection: Connection, scene: Scene) -> Frozen<Hold> {
   claim if succeeds {
     Instrument.progress(_, :hold) returned :complete(result.first)
   }
@@ -26,9 +27,9 @@ pub fn newest(edit waiter: Waiter, edit connection: Connection, scene: Scene) ->
   // A hold that's ready takes no wait, and one line can search it hundreds of times.
   if not tasks.yield_now() { fail EndReason.aborted }
   loop {
-    first = waiter.wait_for(edit connection, :hold) else fail Problem.no_trace
+    first = waiting.for_sweeps(edit presence, edit connection, :hold) else fail Problem.no_trace
     job = Job(scene, first)
-    if find_or_work_out(edit waiter, edit connection, scene, job) is some(held) { return held }
+    if find_or_work_out(edit presence, edit connection, scene, job) is some(held) { return held }
   }
 }
 
@@ -50,7 +51,7 @@ fn Job.is_given_up(self) -> Bool {
 
 // Waits if another script is at work on the hold. Returns none if the job is given up.
 fn find_or_work_out(
-  edit waiter: Waiter,
+  edit presence: Presence,
   edit connection: Connection,
   scene: Scene,
   job: Job,
@@ -61,30 +62,30 @@ fn find_or_work_out(
   while not job.is_given_up() {
     if Holds.kept().first_where(held => held.first == job.first) is some(found) { return found }
     if Holds.take_turn(job.first) is some(_turn) {
-      held = Frozen.of(try work_out(edit waiter, edit connection, scene, job))
+      held = Frozen.of(try work_out(edit presence, edit connection, scene, job))
       Holds.keep(held)
       return held
     }
 
-    waiter.pause(edit connection, forever, () => not Holds.is_taken(job.first))
+    presence.wait_briefly(edit connection, forever, () => not Holds.is_taken(job.first))
   }
 
   none
 }
 
 // Returns none if the job is given up.
-fn work_out(edit waiter: Waiter, edit connection: Connection, scene: Scene, job: Job) -> Hold? {
+fn work_out(edit presence: Presence, edit connection: Connection, scene: Scene, job: Job) -> Hold? {
   claim if succeeds and result is some(held) { held.first == job.first }
 
-  waiter.check_connection(edit connection)
+  presence.fail_if_work_must_stop(edit connection)
   var tally = Tally(job.first)
   while tally.remaining() > 0 {
     // One sweep of a heavy scene can take seconds, and longer on a busy machine, so it's cut short.
     traces = tasks.cancel_when(
       () => record_next(scene, tally),
-      () => waiter.watch(() => job.is_given_up()),
+      () => presence.wait_until_work_must_stop(() => job.is_given_up()),
     )
-    waiter.check_connection(edit connection)
+    presence.fail_if_work_must_stop(edit connection)
     if job.is_given_up() { return none }
 
     // allow(slow-guard): `add` checks that each is the next sweep, which only looks up a filter.

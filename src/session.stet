@@ -12,17 +12,18 @@ import ./holding
 import ./instrument { Instrument }
 import ./marker { Marker }
 import ./peaks { Criteria, Direction }
+import ./presence { Presence }
 import ./scene { Scene }
 import ./scpi { seconds_text, switch_text }
 import ./state
 import ./trace { Sweep, Trace }
 import ./transfer { ByteOrder, Encoding, decibels_text }
-import ./waiting { Waiter }
+import ./waiting
 
 pub type Session {
   scene: Scene,
   errors: ErrorQueue = ErrorQueue(),
-  waiter: Waiter = Waiter(),
+  presence: Presence = Presence(),
   standing: Standing = Standing {},
   encoding: Encoding = :ascii,
   byte_order: ByteOrder = :big_endian,
@@ -91,7 +92,7 @@ fn Session.handle(edit self, edit connection: Connection, event: Event) {
     :clear_errors => @errors = ErrorQueue()
     :reset => {
       @change_instrument(edit connection, instrument => instrument.reset())
-      self = Session { scene: @scene, errors: @errors, waiter: @waiter, standing: @standing }
+      self = Session { scene: @scene, errors: @errors, presence: @presence, standing: @standing }
     }
     :wait => @finish_single_run(edit connection)
     :initiate => @change_instrument(edit connection, instrument => instrument.initiate())
@@ -175,7 +176,9 @@ fn Session.take_reading(edit self, edit connection: Connection, reading: Reading
 }
 
 fn Session.finish_single_run(edit self, edit connection: Connection) {
-  if not state.current().is_continuous { _ = @waiter.wait_for(edit connection, :hold) }
+  if not state.current().is_continuous {
+    _ = waiting.for_sweeps(edit @presence, edit connection, :hold)
+  }
 }
 
 fn Session.fetch(edit self, edit connection: Connection) -> List<u8> {
@@ -212,7 +215,7 @@ fn Session.fetch_hold(edit self, edit connection: Connection, statistic: Statist
 
   claim @fetched == old @fetched
 
-  held = holding.newest(edit @waiter, edit connection, @scene)
+  held = holding.newest(edit @presence, edit connection, @scene)
   @fetched_hold = held.first
   transfer.encode(held.trace(statistic).levels, @encoding, @byte_order)
 }
@@ -246,7 +249,7 @@ fn Session.set_reference_to_marker(edit self, edit connection: Connection) {
   }
 
   // Either way, the script keeps all that's its own.
-  claim identical(self, Session { ..old self, waiter: @waiter, standing: @standing })
+  claim identical(self, Session { ..old self, presence: @presence, standing: @standing })
 
   level = ReferenceLevel.of(@marker_level(edit connection)) else fail Problem.out_of_range
   @change_instrument(edit connection, instrument => instrument.apply(:reference_level(level)))
@@ -266,7 +269,7 @@ fn Session.check_distortion(edit self, edit connection: Connection) -> Text {
   instrument = state.current()
   first = Sweep { setup: instrument.setup, started: instrument.now }
   second = distortion_check.second_sweep(first)
-  @waiter.wait_until(edit connection, first.started + first.setup.sweep_time() * 2)
+  waiting.until_time(edit @presence, edit connection, first.started + first.setup.sweep_time() * 2)
 
   shown = @record(first)
   findings = distortion_check.compare(shown, @record(second), @criteria)
@@ -275,7 +278,7 @@ fn Session.check_distortion(edit self, edit connection: Connection) -> Text {
 
 fn Session.source_trace(edit self, edit connection: Connection) -> Trace {
   statistic = @source.statistic else return @newest_trace(edit connection)
-  holding.newest(edit @waiter, edit connection, @scene).trace(statistic)
+  holding.newest(edit @presence, edit connection, @scene).trace(statistic)
 }
 
 fn Session.newest_trace(edit self, edit connection: Connection) -> Trace {
@@ -284,7 +287,7 @@ fn Session.newest_trace(edit self, edit connection: Connection) -> Trace {
       and result == trace.record(@scene, result.sweep)
   }
 
-  @record(@waiter.wait_for(edit connection, :sweep) else fail Problem.no_trace)
+  @record(waiting.for_sweeps(edit @presence, edit connection, :sweep) else fail Problem.no_trace)
 }
 
 // Other connections keep running while a large trace is worked out.
