@@ -1,33 +1,18 @@
 // These tests run the real main on a simulated network and clock, so a wait takes no time and a
 // race can be repeated.
-import net
 import tasks
-import server/fakes
 import server/scenarios { checkpoint, close, send_sigterm, wait, write_bytes, write_bytes_until }
 import ./commands
+import ./end_to_end/helpers as end_to_end {
+  Meddling, Waiting, around_pulse, around_tone, ask, ask_linked, ask_reference, expect_level,
+  identity, next_error, no_error, not_a_number, numbers, overdriven, send_and_close, single, step,
+  three_tones, to_marker, with_scene, with_server, with_signals,
+}
 import ./hardware { Decibels }
 import ./helpers { setup_with }
 import ./setup
 import ./slow_model
 import ./trace
-
-const no_error = `0,"No error"`
-const identity = "Simulated,Swept Spectrum Analyzer,0,1.0"
-
-fn with_server(scenario: fn()) {
-  scenarios.run(main, settings: ["--listen", "127.0.0.1:8090"], scenario)
-}
-
-// Sends a line on the named connection, which stays open. Returns the line that arrives within a
-// second, or "" if none does.
-fn ask(connection: Str, line: Str) -> Text {
-  reply = write_bytes(connection, "{line}\n", 1s).bytes().utf8_lossy()
-  expect reply.is_empty() or reply.ends_with("\n")
-  reply.trim_suffix("\n")
-}
-
-// Returns the code of the connection's oldest error.
-fn next_error(connection: Str) -> Int? { ask(connection, "SYST:ERR?").cut(',').0.to_int() }
 
 // ## The protocol
 
@@ -84,8 +69,6 @@ test "a shutdown doesn't wait for an idle client" with scenarios {
 }
 
 // ## Settings
-
-const ask_linked = "BAND?;:SWE:TIME?;:POW:ATT?"
 
 test "the span moves what's automatic, and leaves what's fixed" with scenarios {
   with_server(() => {
@@ -383,15 +366,6 @@ test "the commands agree with a plain model of the linked settings" (knobs: Knob
 
 // ## Traces
 
-const not_a_number = "9.91E37"
-
-// The first of the built-in signals is at point 50.
-const around_tone = "FREQ:CENT 100 MHz;SPAN 1 MHz;SWE:POIN 101"
-
-fn numbers(reply: Str) -> List<F64> {
-  reply.split(',').map(field => field.to_float() else panic("not a number: {field}"))
-}
-
 test "a binary trace has the same levels as one in text" with scenarios {
   with_server(() => {
     levels = numbers(ask("a", "{around_tone};INIT:CONT OFF;INIT;TRAC:DATA? TRACE1"))
@@ -526,8 +500,6 @@ test "scripts that fight over the settings each get a trace that fits its preamb
 
 // ## Runs of sweeps
 
-const single = "*RST;INIT:CONT OFF"
-
 test "the count is shared, and leaves the time of one sweep alone" with scenarios {
   with_server(() => {
     expect ask("a", "SWE:COUN?;SENS:SWE:COUNT 1000;TIME?") == "1;0.001"
@@ -566,7 +538,6 @@ test "a change restarts an unfinished run, and ABOR gives up all of it" with sce
 // ## Holds
 
 const all_holds = "HOLD:MIN?;AVER?;MAX?"
-const around_pulse = "FREQ:CENT 1090 MHz;SPAN 10 MHz"
 
 fn levels_in(reply: Str) -> List<Decibels> {
   reply.split(',').map(field => Decibels.read(field) else panic("not a level: {field}"))
@@ -655,31 +626,26 @@ test "a hold that's waited for follows a change, and fails if it's aborted" with
 test "a continuous hold is of the newest sweeps, and covers a drifting signal's path"
     with scenarios {
   drifting = `{"hertz": 100000000, "dbm": -20, "drift": {"to_hertz": 101000000, "ms": 50}}`
-  scenarios.run(
-    main,
-    settings: ["--listen", "127.0.0.1:8090", "--scene", "scene.json"],
-    files: [("scene.json", `{"signals": [` + drifting + "]}")],
-    () => {
-      _ = ask("a", "{single};FREQ:CENT 100.5 MHz;SPAN 2 MHz;BAND 100 kHz;SWE:COUN 100;INIT:CONT ON")
-      var earlier: Int? = none
-      for pause in [0s, 500ms, 50m] {
-        wait(pause)
-        [newest, lows, highs, preamble] = ask("a", "TRAC?;TRAC:PRE?;HOLD:MIN?;MAX?;PRE?")
-            .split(';')
-            .list()[1..]
-          else panic("five replies")
-        expect numbers(highs)[250..751].all(level => level.is_near(-20.0, 0.2))
-        expect numbers(lows).all(level => level < -70.0)
-        time = began(preamble)
-        expect time >= began(newest) - 99_000
-        if earlier is some(was) {
-          expect time - was >= pause.micros() and (time - was) % 1000 == 0
-        }
-
-        earlier = time
+  with_scene([drifting], () => {
+    _ = ask("a", "{single};FREQ:CENT 100.5 MHz;SPAN 2 MHz;BAND 100 kHz;SWE:COUN 100;INIT:CONT ON")
+    var earlier: Int? = none
+    for pause in [0s, 500ms, 50m] {
+      wait(pause)
+      [newest, lows, highs, preamble] = ask("a", "TRAC?;TRAC:PRE?;HOLD:MIN?;MAX?;PRE?")
+          .split(';')
+          .list()[1..]
+        else panic("five replies")
+      expect numbers(highs)[250..751].all(level => level.is_near(-20.0, 0.2))
+      expect numbers(lows).all(level => level < -70.0)
+      time = began(preamble)
+      expect time >= began(newest) - 99_000
+      if earlier is some(was) {
+        expect time - was >= pause.micros() and (time - was) % 1000 == 0
       }
-    },
-  )
+
+      earlier = time
+    }
+  })
 }
 
 test "a hold stays until its count changes, and with a count of 1 it's the trace" with scenarios {
@@ -764,13 +730,6 @@ test "scripts that fight over the settings each get a hold that fits its preambl
 }
 
 // ## Peaks
-
-// This shows the real signals at 100, 101 and 103 MHz, and false ones at 99 and 102.
-const overdriven = "FREQ:CENT 100 MHz;SPAN 10 MHz;POW:ATT 0"
-
-fn step(connection: Str, direction: Str) -> Text {
-  ask(connection, "CALC:MARK:MAX:{direction};:CALC:MARK:X?")
-}
 
 test "a search goes down through the peaks, and then turns the marker off" with scenarios {
   with_server(() => {
@@ -951,8 +910,6 @@ test "a search of a hold waits and fails as a fetch would, and isn't a fetch" wi
 
 // ## The reference level
 
-const three_tones = "FREQ:CENT 100 MHz;SPAN 10 MHz"
-
 test "a finished run outlives the reference level, which begins no other" with scenarios {
   with_server(() => {
     fetch = each("TRAC?;TRAC:PRE?", "HOLD:AVER?;PRE?", "CALC:PEAK?")
@@ -1033,9 +990,6 @@ test "scripts that fight over the reference level all get the one hold" with sce
     expect replies.all(reply => reply == ask("a", "HOLD:AVER?;PRE?"))
   })
 }
-
-const to_marker = "CALC:MARK:SET:RLEV"
-const ask_reference = "DISP:TRAC:Y:RLEV?"
 
 test "the marker sets the reference level for everyone, from its own source" with scenarios {
   with_server(() => {
@@ -1145,7 +1099,8 @@ test "setting the reference level to the marker fails as reading it does" with s
   })
 }
 
-test "it waits for its source, through another script's change or ABOR" with scenarios {
+test "CALC:MARK:SET:RLEV waits for its source, through another script's change or ABOR"
+    with scenarios {
   with_server(() => {
     (source, ready_after) = each(("SWE", 10s), ("MAX", 30s))
     _ = ask("a", "{single};{around_tone};SWE:TIME 10;COUN 3;CALC:SOUR {source};CALC:MARK:X 100 MHz")
@@ -1163,7 +1118,7 @@ test "it waits for its source, through another script's change or ABOR" with sce
   })
 }
 
-test "it takes no value, and isn't a query" with scenarios {
+test "CALC:MARK:SET:RLEV takes no value, and isn't a query" with scenarios {
   with_server(() => {
     (command, code) = each(("calculate:marker1:set:rlevel -10", -108), ("{to_marker}?", -113))
     expect ask("a", "CALC:MARK:MAX;{command}") == ""
@@ -1248,7 +1203,7 @@ test "a script doesn't wait for the whole of another's batch of runs" with scena
   with_server(() => {
     batch = "{single};SWE:TIME 0.1\n{"INIT;*OPC?\n".repeat(100)}"
     _ = tasks.all(
-      () => send_and_close_after(batch, 11s),
+      () => send_and_close(batch, 11s),
       () => {
         wait(250ms)
         for line in ["*OPC?", "TRAC?", "HOLD:MAX?", "CALC:MARK:MAX;Y?"] {
@@ -1318,24 +1273,17 @@ test "a run that ends undisturbed answers a waiting script, whatever another doe
 
 // ## Clients that go quiet
 
-// Sends the text and closes the sending side, as netcat does. Returns all that comes back, and how
-// long the server took to close the connection.
-fn send_and_listen(text: Str) -> (Text, Duration) {
-  began = Clock.monotonic()
-  (reply, ended) = fakes.send_request(scenarios.port, text, true, 0)
-  (reply, ended - began)
-}
-
 test "a client that has closed its sending side gets what's ready within a minute" with scenarios {
   with_server(() => {
     line =
       each("SWE:TIME 59.9;INIT:CONT OFF;*WAI", "SWE:TIME 29.9;MEAS:DIST?", "SWE:TIME 59.9;TRAC?")
-    (reply, _) = send_and_listen("{around_tone};{line}\n*IDN?\n")
+    reply = send_and_close("{around_tone};{line}\n*IDN?\n")
     expect reply.ends_with("{identity}\n")
   })
 }
 
-test "it waits for no more than a minute, however many sweeps it asks for" with scenarios {
+test "a client that has closed its sending side waits at most a minute, for all of its sweeps"
+    with scenarios {
   with_server(() => {
     line = each(
       "SWE:TIME 60.2;TRAC?",
@@ -1344,17 +1292,19 @@ test "it waits for no more than a minute, however many sweeps it asks for" with 
       "SWE:TIME 20.1;COUN 3;HOLD:MAX?",
       "SWE:TIME 40.5;INIT:CONT OFF;*WAI\n*RST;SWE:TIME 40;INIT:CONT OFF;*WAI",
     )
-    (reply, took) = send_and_listen("*IDN?\n{line}\n*IDN?\n")
+    start = Clock.monotonic()
+    reply = send_and_close("*IDN?\n{line}\n*IDN?\n")
     expect reply == "{identity}\n"
-    expect 60s <= took < 60_100ms
+    expect 60s <= Clock.monotonic() - start < 60_090ms
   })
 }
 
 test "a last line with no line ending is ignored" with scenarios {
   with_server(() => {
     _ = ask("b", single)
-    (reply, took) = send_and_listen("*IDN?\nFREQ:CENT 1 GHz;CENT?")
-    expect reply == "{identity}\n" and took < 1s
+    start = Clock.monotonic()
+    reply = send_and_close("*IDN?\nFREQ:CENT 1 GHz;CENT?")
+    expect reply == "{identity}\n" and Clock.monotonic() - start < 1s
     expect ask("b", "FREQ:CENT?;SYST:ERR?") == "1500000000;{no_error}"
   })
 }
@@ -1399,7 +1349,7 @@ test "a script is only cut off if it has closed its sending side and been overta
     (is_closed, is_overtaken) = (each(true, false), each(true, false))
     line = "{single};SWE:TIME 0.5;INIT;*OPC?;FREQ:CENT 1 GHz;CENT?"
     (reply, _) = tasks.all(
-      () => if is_closed { send_and_listen("{line}\n").0 } else { "{ask("a", line)}\n" },
+      () => if is_closed { send_and_close("{line}\n") } else { "{ask("a", line)}\n" },
       () => {
         wait(200ms)
         if is_overtaken { _ = ask("b", "SWE:POIN 101") }
@@ -1412,50 +1362,10 @@ test "a script is only cut off if it has closed its sending side and been overta
   })
 }
 
-// Each kind of command that waits, for a script whose marker is at 100 MHz.
-table Waiting | command: Str {
-  wai         | "*WAI"
-  opc         | "*OPC?"
-  trace       | "TRAC?"
-  hold        | "HOLD:AVER?"
-  search      | "CALC:MARK:MAX"
-  step        | "CALC:MARK:MAX:NEXT"
-  reading     | "CALC:MARK:Y?"
-  peaks       | "CALC:PEAK?"
-  distortion  | "MEAS:DIST?"
-}
-
-// Each way to change what's shared. Either command makes a change, even after the other.
-table Meddling | one: Str                | another: Str {
-  center       | "FREQ:CENT 100.1 MHz"   | "FREQ:CENT 100.2 MHz"
-  edges        | "FREQ:STAR 98 MHz"      | "FREQ:STAR 97 MHz;STOP 104 MHz"
-  points       | "SWE:POIN 102"          | "SWE:POIN 103"
-  count        | "SWE:COUN 2"            | "SWE:COUN 3"
-  linked       | "SWE:TIME 0.6"          | "BAND 100 kHz"
-  automatic    | "POW:ATT:AUTO OFF"      | "BAND:AUTO OFF"
-  reference    | "DISP:TRAC:Y:RLEV -0.1" | "DISP:TRAC:Y:RLEV -0.2"
-  from_marker  | "DISP:TRAC:Y:RLEV -50"  | "CALC:MARK:X 100 MHz;SET:RLEV"
-  mode         | "INIT:CONT ON;CONT OFF" | "INIT:CONT ON;CONT OFF"
-  initiate     | "INIT"                  | "INIT"
-  abort        | "ABOR;INIT"             | "ABOR;INIT"
-  reset        | "*RST"                  | "*RST"
-}
-
 const slow_run = "{single};{around_tone};SWE:TIME 0.5;CALC:MARK:X 100 MHz;INIT"
 
 const ask_shared = "FREQ:STAR?;STOP?;SWE:POIN?;COUN?;{ask_reference};{ask_linked};BAND:AUTO?"
   + ";POW:ATT:AUTO?;INIT:CONT?"
-
-// Sends the text, closes the sending side after the delay, and returns all that comes back.
-fn send_and_close_after(text: Str, delay: Duration) -> Text {
-  client = net.connect("127.0.0.1", scenarios.port)
-  client.add(text.bytes)
-  wait(delay)
-  Net.shutdown(client)
-  var reply = List<u8>()
-  while client.next() is some(bytes) { reply.extend(bytes) }
-  reply.utf8_lossy()
-}
 
 test "a script that has gone never changes the instrument under one that took over" (
   waiting: Waiting,
@@ -1468,7 +1378,7 @@ test "a script that has gone never changes the instrument under one that took ov
     separator = if is_on_one_line { ";" } else { "\n" }
     script = [slow_run, waiting.command, "SYST:ERR?", later.another, "*IDN?"].join(separator)
     (reply, as_left) = tasks.all(
-      () => send_and_close_after("{script}\n", if closes_first { 100ms } else { 200.1ms }),
+      () => send_and_close("{script}\n", if closes_first { 100ms } else { 200.1ms }),
       () => {
         wait(200ms)
         ask("b", "{takeover.one};{ask_shared}")
@@ -1483,7 +1393,7 @@ test "a script that has gone never changes the instrument under one that took ov
 // The first script closes its sending side, and the other sends its line during the first's run.
 fn overtake(later: Str, other: Str) -> Text {
   (reply, _) = tasks.all(
-    () => send_and_listen("{slow_run};{later}\n").0,
+    () => send_and_close("{slow_run};{later}\n"),
     () => {
       wait(200ms)
       _ = ask("b", other)
@@ -1542,12 +1452,9 @@ test "a script that's killed in a later wait only counts as overtaken if it chan
 // ## Scenes
 
 test "a scene file replaces the built-in signals" with scenarios {
-  scenarios.run(
-    main,
-    settings: ["--listen", "127.0.0.1:8090", "--scene", "scene.json"],
-    files: [("scene.json", `{"signals": [{"hertz": 2400000000, "dbm": -5}]}`)],
-    () => { expect ask("a", "CALC:PEAK?") == "1,2400000000,-5" },
-  )
+  with_scene([`{"hertz": 2400000000, "dbm": -5}`], () => {
+    expect ask("a", "CALC:PEAK?") == "1,2400000000,-5"
+  })
 }
 
 test "an empty scene has no peaks, though the marker finds its highest noise" with scenarios {
@@ -1565,35 +1472,17 @@ test "a signal that drifts and pulses shows where it's on, and not where it's of
     + ` "pulse": {"on_ms": 0.1, "off_ms": `
     + off_ms
     + "}}"
-  scenarios.run(
-    main,
-    settings: ["--listen", "127.0.0.1:8090", "--scene", "scene.json"],
-    files: [("scene.json", `{"signals": [` + signal + "]}")],
-    () => {
-      _ = ask("a", "{single};FREQ:STAR 50 MHz;STOP 250 MHz;SWE:TIME 3;INIT")
-      wait(3s)
-      for mhz in on_at.words() { expect_level(ask("a", "CALC:MARK:X {mhz} MHz;Y?"), -30.0) }
-      for mhz in off_at.words() {
-        expect numbers(ask("a", "CALC:MARK:X {mhz} MHz;Y?"))[0] < -62.0
-      }
-    },
-  )
+  with_scene([signal], () => {
+    _ = ask("a", "{single};FREQ:STAR 50 MHz;STOP 250 MHz;SWE:TIME 3;INIT")
+    wait(3s)
+    for mhz in on_at.words() { expect_level(ask("a", "CALC:MARK:X {mhz} MHz;Y?"), -30.0) }
+    for mhz in off_at.words() {
+      expect numbers(ask("a", "CALC:MARK:X {mhz} MHz;Y?"))[0] < -62.0
+    }
+  })
 }
 
 // ## Signals that share a point
-
-// Each signal is steady, and is given as its frequency in kHz and its level in dBm.
-fn with_signals(signals: [(Int, F64)], scenario: fn()) {
-  entries = signals.map(((khz, dbm)) => `{"hertz": ` + "{khz * 1000}, " + `"dbm": ` + "{dbm}}")
-  scenarios.run(
-    main,
-    settings: ["--listen", "127.0.0.1:8090", "--scene", "scene.json"],
-    files: [("scene.json", `{"signals": [` + entries.join(",") + "]}")],
-    scenario,
-  )
-}
-
-fn expect_level(reply: Str, dbm: F64) { expect numbers(reply)[0].is_near(dbm, 0.05) }
 
 fn expect_highest(settings: Str, hertz: Int, dbm: F64) {
   [x, y] = ask("a", "{settings};CALC:MARK:MAX;X?;Y?").split(';').list() else panic("two replies")
