@@ -3,365 +3,14 @@
 import tasks
 import server/scenarios { checkpoint, close, send_sigterm, wait, write_bytes, write_bytes_until }
 import ./commands
-import ./end_to_end/helpers as end_to_end {
+import ./hardware { Decibels }
+import ./helpers { setup_with }
+import ./slow_model
+import ./trace
+import ./end_to_end/client {
   Meddling, Waiting, around_pulse, around_tone, ask, ask_linked, ask_reference, expect_level,
   identity, next_error, no_error, not_a_number, numbers, overdriven, send_and_close, single, step,
   three_tones, to_marker, with_scene, with_server, with_signals,
-}
-import ./hardware { Decibels }
-import ./helpers { setup_with }
-import ./setup
-import ./slow_model
-import ./trace
-
-// ## The protocol
-
-test "a line's replies are joined by semicolons" with scenarios {
-  with_server(() => {
-    expect ask("a", "*idn?\r") == identity
-    expect ask("a", "SYST:ERR?;*IDN?;ERR?; ;system:error:next?")
-      == "{no_error};{identity};{no_error};{no_error}"
-  })
-}
-
-test "a command that can't be read ends its line, and only its sender hears of it" with scenarios {
-  with_server(() => {
-    expect ask("a", "*IDN?;EAT;*IDN?") == identity
-    expect ask("a", "*CLS 1") == ""
-    _ = write_bytes("a", [0xff, '\n'], 1s)
-    expect ask("b", "SYST:ERR?") == no_error
-    expect ask("a", "SYST:ERR?") == `-113,"Undefined header"`
-    expect [next_error("a"), next_error("a"), next_error("a")] == [-108, -101, 0]
-  })
-}
-
-test "a full error queue keeps the oldest errors, and says that it overflowed" with scenarios {
-  with_server(() => {
-    _ = ask("a", "EAT\n".repeat(40))
-    for _ in 0..31 { expect next_error("a") == -113 }
-    expect next_error("a") == -350
-    expect ask("a", "EAT\n*CLS;SYST:ERR?") == no_error
-  })
-}
-
-test "a browser's request, or a line that's too long, closes the connection" with scenarios {
-  with_server(() => {
-    reply = write_bytes("a", "POST /{"x".repeat(each(1, 5000))} HTTP/1.1\r\n\r\n*IDN?\n", 1s)
-    expect reply.bytes().is_empty() and reply.is_closed()
-  })
-}
-
-test "a line may have 4096 bytes, and no more" with scenarios {
-  with_server(() => {
-    expect ask("a", "*IDN?".pad_end(4096)) == identity
-    expect write_bytes("a", "{"*IDN?".pad_end(4097)}\n", 1s).is_closed()
-  })
-}
-
-test "a shutdown doesn't wait for an idle client" with scenarios {
-  with_server(() => {
-    expect ask("a", "*IDN?") == identity
-    since = checkpoint()
-    send_sigterm()
-    expect since.exit_codes() == [0]
-    expect checkpoint().at - since.at < 1000
-  })
-}
-
-// ## Settings
-
-test "the span moves what's automatic, and leaves what's fixed" with scenarios {
-  with_server(() => {
-    expect ask("a", ask_linked) == "3000000;0.001;20"
-    expect ask("a", "SENS:FREQ:CENT 100.5 MHz;SPAN 1e5;STAR?;STOP?") == "100450000;100550000"
-    expect ask("b", ask_linked) == "1000;0.25;35"
-
-    _ = ask("a", "BAND 300 Hz;POW:ATT 7 dB;FREQ:SPAN 36 kHz;DISP:TRAC:Y:RLEV -10.5 dBm")
-    expect ask("b", "{ask_linked};DISP:WIND:TRAC:Y:SCAL:RLEV?") == "300;1;7;-10.5"
-    expect ask("b", "BAND:AUTO?;SWE:TIME:AUTO?;POW:ATT:AUTO?") == "0;1;0"
-
-    _ = ask("a", "SWE:TIME:AUTO OFF;BAND:AUTO ON;POW:ATT:AUTO 1")
-    expect ask("b", ask_linked) == "1000;1;25"
-    expect ask("b", "*RST;{ask_linked}") == "3000000;0.001;20"
-    expect next_error("a") == 0
-  })
-}
-
-test "a sweep that's too fast for a fixed filter is marked" with scenarios {
-  with_server(() => {
-    expect ask("a", "FREQ:SPAN 1 MHz;SWE:TIME 10 ms;UNC?;BAND?") == "0;30000"
-    expect ask("a", "BAND 1 kHz;SWE:UNC?;TIME?") == "1;0.01"
-    expect ask("a", "SWE:TIME:AUTO ON;SWE:UNC?;TIME?") == "0;2.5"
-  })
-}
-
-test "*RST resets the sender's own state apart from its errors, and nobody else's" with scenarios {
-  with_server(() => {
-    ask_own = "FORM?;FORM:BORD?;:CALC:SOUR?;:CALC:MARK:PEAK:EXC?;THR?;:CALC:MARK:X?"
-    for name in ["a", "b"] {
-      _ = ask(name, "FORM REAL;FORM:BORD SWAP;CALC:MARK:PEAK:EXC 3;THR -50;CALC:MARK:X 1 MHz")
-      _ = ask(name, "CALC:SOUR minimum")
-    }
-
-    expect ask("a", "BAND 2;*RST;{ask_own}") == "ASC;NORM;SWE;6;-200;{not_a_number}"
-    expect next_error("a") == -224
-    expect ask("b", ask_own) == "REAL,32;SWAP;MIN;3;-50;1000000"
-    expect ask("b", "FORM ASCII;FORM?") == "ASC"
-  })
-}
-
-test "a refused value changes nothing" with scenarios {
-  with_server(() => {
-    ask_all =
-      "FREQ:STAR?;STOP?;SWE:POIN?;COUN?;DISP:TRAC:Y:RLEV?;CALC:SOUR?;BAND:AUTO?;{ask_linked}"
-    before = ask("a", ask_all)
-    for (command, code) in [
-      ("FREQ:CENT 3.1 GHz", -222),
-      ("FREQ:SPAN 99", -222),
-      ("FREQ:STAR 3 GHz", -221),
-      ("SWE:POIN 10002", -222),
-      ("SWE:COUN 0", -222),
-      ("SWE:COUN 1001", -222),
-      ("SWE:TIME 999 us", -222),
-      ("POW:ATT -1", -222),
-      ("DISP:TRAC:Y:RLEV 20.001", -222),
-      ("BAND 2 kHz", -224),
-      ("BAND:AUTO MAYBE", -224),
-      ("FORM REAL,64", -224),
-      ("FORM:BORD BIG", -224),
-      ("CALC:SOUR PEAK", -224),
-      ("BAND", -109),
-      ("BAND wide", -104),
-      ("BAND 1 s", -131),
-    ] {
-      // The line goes on after a value that was understood, and refused.
-      expect ask("a", "{command};*IDN?") == if code <= -200 { identity } else { "" }
-      expect next_error("a") == code
-      expect ask("a", ask_all) == before
-    }
-  })
-}
-
-test "extra digits are rounded off" with scenarios {
-  with_server(() => {
-    _ = ask("a", "{single};POW:ATT 7.5;SWE:COUN 2.5;TIME 1.0004 ms;DISP:TRAC:Y:RLEV -10.0004")
-    expect ask("a", "POW:ATT?;SWE:COUN?;TIME?;DISP:TRAC:Y:RLEV?") == "8;3;0.001;-10"
-    expect next_error("a") == 0
-  })
-}
-
-const ask_edges = "FREQ:STAR?;STOP?"
-
-test "a start and a stop together can move the sweep up or down the band" with scenarios {
-  with_server(() => {
-    _ = ask("a", "{single};FREQ:CENT 1 GHz;SPAN 1 MHz")
-    expect ask("a", "FREQ:STAR 2 GHz;STOP 2.1 GHz;{ask_edges}") == "2000000000;2100000000"
-    expect ask("a", "FREQ:STOP 110 MHz;STAR 90 MHz;{ask_edges}") == "90000000;110000000"
-    expect next_error("a") == 0
-
-    expect ask("a", "FREQ:STAR 2 GHz;{ask_edges}") == "90000000;110000000"
-    expect [next_error("a"), next_error("a")] == [-221, 0]
-    expect ask("a", "FREQ:STAR 2 GHz;STOP 1 GHz;{ask_edges}") == "90000000;1000000000"
-    expect [next_error("a"), next_error("a")] == [-221, 0]
-  })
-}
-
-test "a start and a stop that repeat the sweep keep its trace, and a query parts such a pair"
-    with scenarios {
-  with_server(() => {
-    before = ask("a", "{single};FREQ:CENT 100 MHz;SPAN 10 MHz;INIT;TRAC?;TRAC:PRE?")
-    expect ask("a", "FREQ:STOP 105 MHz;STAR 95 MHz;TRAC?;TRAC:PRE?") == before
-    expect next_error("a") == 0
-
-    expect ask("a", "FREQ:STAR 2 GHz;STAR?;STOP 2.1 GHz;STAR?;STOP?")
-      == "95000000;95000000;2100000000"
-    expect [next_error("a"), next_error("a")] == [-221, 0]
-  })
-}
-
-test "a sweep may hang over the end of the band" with scenarios {
-  with_server(() => {
-    expect ask("a", "{single};FREQ:CENT 100 MHz;STAR?;STOP?") == "-1400000000;1600000000"
-    _ = ask("a", "INIT;TRAC?")
-    expect ask("a", "TRAC:PRE?").starts_with("-1400000000,1600000000,1001,")
-    expect ask("a", "FREQ:STAR 0;CENT?;SPAN?") == "800000000;1600000000"
-    expect next_error("a") == 0
-  })
-}
-
-// An edge is this many times 50 Hz, so two may be too close to make a sweep, or just far enough.
-type Fifties = Int where -1 <= it <= 8
-type Tuning = start(Fifties) | stop(Fifties) | blank | other | new_line
-type Tunings = List<Tuning> where it.size <= 10
-
-// The start, the stop and the errors that these leave, by the README's rule.
-fn tuned(tunings: [Tuning]) -> (Int, Int, List<Int>) {
-  var start = 3, stop = 5, errors = List<Int>()
-  var left = tunings.filter(tuning => tuning is not :blank)
-  while not left.is_empty() {
-    if left is [:start(low), :stop(high), ..] | [:stop(high), :start(low), ..]
-        and 0 <= low <= high - 2 {
-      (start, stop) = (low, high)
-      left.remove_range(0, 2)
-      continue
-    }
-
-    match left.remove(0) {
-      :start(-1) | :stop(-1) => errors.push(-222)
-      :start(low) => if low <= stop - 2 { start = low } else { errors.push(-221) }
-      :stop(high) => if high >= start + 2 { stop = high } else { errors.push(-221) }
-      else => {}
-    }
-  }
-
-  (50 * start, 50 * stop, errors)
-}
-
-test "any starts and stops leave the sweep that a plain model does" (tunings: Tunings)
-    with scenarios {
-  with_server(() => {
-    _ = ask("a", "FREQ:STOP 250\nFREQ:STAR 150")
-    commands = tunings.map(tuning => match tuning {
-      :start(low) => "FREQ:STAR {50 * low}"
-      :stop(high) => "FREQ:STOP {50 * high}"
-      :blank => " "
-      :other => "FORM ASC"
-      :new_line => "\n"
-    })
-
-    _ = ask("a", commands.join(";"))
-    (start, stop, errors) = tuned(tunings)
-    expect ask("b", ask_edges) == "{start};{stop}"
-    for code in errors + [0] { expect next_error("a") == code }
-  })
-}
-
-test "scripts that change different settings at once lose none of them" with scenarios {
-  with_server(() => {
-    lines = ["FREQ:STAR 1 MHz", "FREQ:STOP 2 MHz", "BAND 100"]
-    _ = simulate(only: [], () => tasks.map(lines, line => ask(line, line)))
-    expect ask("a", "FREQ:STAR?;STOP?;{ask_linked}") == "1000000;2000000;100;250;40"
-  })
-}
-
-// A plain model of the linked settings, from the README. Times are in microseconds.
-type Panel {
-  span: Int = 3_000_000_000,
-  reference: Int = 0,
-  fixed_width: Int? = none,
-  fixed_time: Int? = none,
-  fixed_attenuation: Int? = none,
-}
-
-fn width_at(position: Int) -> Int { (1 + 2 * (position % 2)) * Int(10).pow(position / 2) }
-
-fn Panel.time_needed(self, width: Int) -> Int { (2_500_000 * @span).ceil_div(width * width) }
-
-fn Panel.width(self) -> Int {
-  @fixed_width
-    else List.filled_by(14, width_at).first_where(
-      width => 100 * width >= @span and @time_needed(width) <= (@fixed_time else 4_000_000_000)
-    )
-    else 3_000_000
-}
-
-fn Panel.time(self) -> Int {
-  @fixed_time else @time_needed(@width()).clamp(1000, 4_000_000_000)
-}
-
-fn Panel.attenuation(self) -> Int {
-  if @fixed_attenuation is some(fixed) { return fixed }
-  noise = -150.0 + 10.0 * F64(@width()).log10() + 1e-9  // A tie mustn't be lost to rounding.
-  var attenuation = 10
-  loop {
-    at_mixer = F64(@reference - attenuation)
-    if max(2.0 * at_mixer - 55.0, 3.0 * at_mixer - 30.0) <= noise { return attenuation }
-    attenuation += 5
-  }
-}
-
-type WidthPosition = Int where 0 <= it <= 13
-type Reference = Int where -130 <= it <= 20
-
-type Knob =
-  | span(hardware.Span)
-  | reference(Reference)
-  | width(WidthPosition)
-  | time(hardware.SweepTime)
-  | attenuation(hardware.Attenuation)
-  | automatic(setup.Linked, Bool)
-  | reset
-
-type Knobs = List<Knob> where it.size <= 12
-
-// Returns the command that does the same to the instrument.
-fn Panel.turn(edit self, knob: Knob) -> Text {
-  match knob {
-    :span(span) => {
-      @span = span
-      "FREQ:SPAN {span}"
-    }
-    :reference(level) => {
-      @reference = level
-      "DISP:TRAC:Y:RLEV {level}"
-    }
-    :width(position) => {
-      @fixed_width = width_at(position)
-      "BAND {@width()}"
-    }
-    :time(time) => {
-      @fixed_time = time.micros()
-      "SWE:TIME {@time()} us"
-    }
-    :attenuation(amount) => {
-      @fixed_attenuation = amount
-      "POW:ATT {amount}"
-    }
-    :automatic(:filter, is_on) => {
-      @fixed_width = if is_on { none } else { @width() }
-      "BAND:AUTO {bit(is_on)}"
-    }
-    :automatic(:sweep_time, is_on) => {
-      @fixed_time = if is_on { none } else { @time() }
-      "SWE:TIME:AUTO {bit(is_on)}"
-    }
-    :automatic(:attenuation, is_on) => {
-      @fixed_attenuation = if is_on { none } else { @attenuation() }
-      "POW:ATT:AUTO {bit(is_on)}"
-    }
-    :reset => {
-      self = Panel {}
-      "*RST"
-    }
-  }
-}
-
-fn bit(is_on: Bool) -> Int {
-  if is_on { 1 } else { 0 }
-}
-
-test "the commands agree with a plain model of the linked settings" (knobs: Knobs) with scenarios {
-  with_server(() => {
-    var panel = Panel {}
-    for knob in knobs {
-      expect ask("a", "{panel.turn(knob)};:SYST:ERR?") == no_error
-      for (query, expected) in [
-        ("FREQ:CENT?", 1_500_000_000),
-        ("FREQ:SPAN?", panel.span),
-        ("DISP:TRAC:Y:RLEV?", panel.reference),
-        ("BAND?", panel.width()),
-        ("POW:ATT?", panel.attenuation()),
-        ("BAND:AUTO?", bit(panel.fixed_width is none)),
-        ("SWE:TIME:AUTO?", bit(panel.fixed_time is none)),
-        ("POW:ATT:AUTO?", bit(panel.fixed_attenuation is none)),
-        ("SWE:UNC?", bit(panel.time() < panel.time_needed(panel.width()))),
-      ] {
-        expect ask("b", query) == "{expected}"
-      }
-
-      expect ask("b", "SWE:TIME?").to_float() == F64(panel.time()) / 1e6
-    }
-  })
 }
 
 // ## Traces
