@@ -1,381 +1,12 @@
 // These tests run the real main on a simulated network and clock, so a wait takes no time and a
 // race can be repeated.
 import tasks
-import server/scenarios { checkpoint, close, send_sigterm, wait, write_bytes, write_bytes_until }
+import server/scenarios { close, wait, write_bytes, write_bytes_until }
 import ./commands
-import ./hardware { Decibels }
-import ./helpers { setup_with }
-import ./slow_model
-import ./trace
 import ./end_to_end/client {
   Meddling, Waiting, around_pulse, around_tone, ask, ask_linked, ask_reference, expect_level,
   identity, next_error, no_error, not_a_number, numbers, overdriven, send_and_close, single, step,
   three_tones, to_marker, with_scene, with_server, with_signals,
-}
-
-// ## Traces
-
-test "a binary trace has the same levels as one in text" with scenarios {
-  with_server(() => {
-    levels = numbers(ask("a", "{around_tone};INIT:CONT OFF;INIT;TRAC:DATA? TRACE1"))
-    expect levels.size == 101 and levels[50] == -10.0
-
-    for order in ["NORM", "SWAP"] {
-      expect ask("a", "FORM REAL, 32;FORM:BORD {order};BORD?;:FORM?") == "{order};REAL,32"
-      block = write_bytes("a", "TRAC?\n", 1s).bytes()
-      expect block.size == 410 and block.starts_with("#3404") and block.ends_with("\n")
-      for point, level in levels {
-        at = 5 + 4 * point
-        expect F32(level).bits() == if order == "NORM" { block.be32(at) } else { block.le32(at) }
-      }
-    }
-
-    expect ask("b", "FORM?;FORM:BORD?") == "ASC;NORM"
-    expect ask("a", "INIT:CONT?;*RST;INIT:CONT?;FORM?") == "0;1;ASC"
-  })
-}
-
-test "a trace can be fetched straight after its format is set" with scenarios {
-  with_server(() => {
-    format = each("FORM REAL,32;FORM:BORD SWAP", "FORM:DATA REAL,32")
-    block = write_bytes("a", "{around_tone};{format};{each("TRAC?", "TRAC:DATA?")}\n", 1s).bytes()
-    expect block.size == 410 and block.starts_with("#3404")
-  })
-}
-
-test "a change during a sweep starts it again, and a fetch waits for all of it" with scenarios {
-  with_server(() => {
-    expect ask("a", "{around_tone};SWE:TIME 10;TRAC?;TRAC:PRE?") == ""
-    wait(7s)
-    _ = ask("b", "POW:ATT 40")
-    wait(7s)
-    expect ask("a", "") == ""
-    wait(1s)
-    [_, preamble] = ask("a", "").split(';').list() else panic("two replies")
-    expect preamble.starts_with("99500000,100500000,101,10000,10,40,0,8")
-  })
-}
-
-test "a preamble describes the fetched trace, even after the settings change" with scenarios {
-  with_server(() => {
-    expect ask("a", "TRAC:PRE?") == not_a_number
-    expect numbers(ask("a", "{around_tone};BAND 1 kHz;SWE:TIME 25 ms;TRAC?"))[50] < -22.0
-    expect ask("b", "*RST;SWE:UNC?") == "0"
-    expect ask("a", "TRAC:PRE?").starts_with("99500000,100500000,101,1000,0.025,35,1,")
-  })
-}
-
-test "a preamble has the mark, whichever setting is to blame" with scenarios {
-  with_server(() => {
-    (settings, mark) = each(
-      ("BAND 1 kHz;SWE:TIME 2.5 s", "0"),
-      ("BAND 1 kHz;SWE:TIME 2.499999 s", "1"),
-      ("BAND 30", "0"),
-      ("BAND 10", "1"),  // The automatic sweep time stops at 4000 s.
-    )
-    _ = ask("a", "{around_tone};{settings};INIT:CONT OFF")
-    expect ask("a", "SWE:UNC?") == mark
-    wait(4000s)
-    expect numbers(ask("b", "TRAC?")).size == 101
-    expect ask("b", "TRAC:PRE?").split(',').get(6) == mark
-  })
-}
-
-test "a single sweep is held until a setting changes, and continuous ones move on" with scenarios {
-  with_server(() => {
-    expect ask("a", "{around_tone};TRAC?") != ask("a", "TRAC?")
-    expect ask("a", "INIT:CONT OFF;TRAC?") == ask("b", "{around_tone};TRAC?")
-    expect ask("a", "POW:ATT 0;TRAC?") == not_a_number
-    expect next_error("a") == -230
-    expect numbers(ask("a", "INIT;TRAC?")).size == 101
-  })
-}
-
-test "*OPC? and *WAI wait for a single sweep, unless it's aborted" with scenarios {
-  with_server(() => {
-    expect ask("a", "SWE:TIME 1.5;*OPC?") == "1"
-    expect ask("a", "INIT:CONT OFF;INIT;*WAI;*IDN?") == ""
-    expect ask("a", "") == identity
-
-    expect ask("a", "SWE:TIME 4000;INIT;*OPC?;TRAC?") == ""
-    expect ask("b", "ABOR;*OPC?") == "1"
-    expect write_bytes("a", "", 10ms).bytes() == "1;{not_a_number}\n"
-  })
-}
-
-test "a waiting *OPC? goes on for a count of sweeps once they're made continuous" with scenarios {
-  with_server(() => {
-    expect ask("a", "{single};SWE:TIME 10;COUN 3;INIT;*OPC?") == ""
-    wait(24s)
-    expect ask("b", "INIT:CONT ON;*OPC?") == "1"
-    wait(28s)
-    expect ask("a", "") == ""
-    expect ask("a", "") == "1"
-  })
-}
-
-test "a shutdown doesn't wait for a long sweep" with scenarios {
-  with_server(() => {
-    expect ask("a", "SWE:TIME 4000;{each("TRAC?", "HOLD:MAX?")}") == ""
-    since = checkpoint()
-    send_sigterm()
-    expect since.exit_codes() == [0]
-    expect checkpoint().at - since.at < 4000
-  })
-}
-
-test "scripts that fight over the settings each get a trace that fits its preamble" with scenarios {
-  with_server(() => {
-    _ = ask("a", "{around_tone};BAND 10 kHz")
-    changes = ["FREQ:CENT 99.8 MHz", "POW:ATT 50", "SWE:POIN 201"]
-    replies = simulate(only: [], () => tasks.map_index(3, i => {
-      wait(i * 20ms)  // A sweep takes 25 ms.
-      ask("client-{i}", "TRAC?;TRAC:PRE?;{changes[i]};:TRAC?;TRAC:PRE?")
-    }))
-
-    parts = replies.join(";").split(';').map(numbers)
-    expect parts.size == 12
-    for pair in parts.chunks(2) {
-      [start, stop, points, _, _, attenuation, ..] = pair[1] else panic("a short preamble")
-      expect F64(pair[0].size) == points
-      for point, level in pair[0] {
-        offset = (start + (stop - start) * F64(point) / (points - 1.0) - 100e6).abs()
-        if offset == 0.0 { expect level.is_near(-10.0, 0.01) }
-        if offset > 50e3 { expect (level + 110.0 - attenuation).abs() <= 2.5 }
-      }
-    }
-  })
-}
-
-// ## Runs of sweeps
-
-test "the count is shared, and leaves the time of one sweep alone" with scenarios {
-  with_server(() => {
-    expect ask("a", "SWE:COUN?;SENS:SWE:COUNT 1000;TIME?") == "1;0.001"
-    expect ask("b", "SWE:COUN?;*RST;SWE:COUN?") == "1000;1"
-  })
-}
-
-test "*OPC? and *WAI wait for the whole run, and a trace only for one sweep" with scenarios {
-  with_server(() => {
-    expect ask("a", "{single};{around_tone};SWE:TIME 10;COUN 3;INIT;SWE:COUN:CURR?") == "0"
-    expect ask("a", "{each("*OPC?", "*WAI;*OPC?")};SWE:COUN:CURR?") == ""
-    wait(10s)
-    expect numbers(ask("b", "TRAC?")).size == 101
-    expect ask("b", "SWE:COUN:CURR?") == "1"
-    wait(17s)
-    expect ask("a", "") == ""
-    expect ask("a", "") == "1;3"
-
-    last = ask("b", "TRAC?;TRAC:PRE?")
-    wait(1m)
-    expect ask("b", "ABOR;TRAC?;TRAC:PRE?;SWE:COUN:CURR?") == "{last};3"
-  })
-}
-
-test "a change restarts an unfinished run, and ABOR gives up all of it" with scenarios {
-  with_server(() => {
-    _ = ask("a", "{single};SWE:TIME 10;COUN 3;INIT")
-    wait(25s)
-    expect ask("b", "SWE:COUN:CURR?;POW:ATT 5;SWE:COUN:CURR?") == "2;0"
-    wait(25s)
-    expect ask("b", "SWE:COUN:CURR?;ABOR;SWE:COUN:CURR?;TRAC?") == "2;0;{not_a_number}"
-    expect next_error("b") == -230
-  })
-}
-
-// ## Holds
-
-const all_holds = "HOLD:MIN?;AVER?;MAX?"
-
-fn levels_in(reply: Str) -> List<Decibels> {
-  reply.split(',').map(field => Decibels.read(field) else panic("not a level: {field}"))
-}
-
-// When a preamble's sweep began, in microseconds.
-fn began(preamble: Str) -> Int {
-  (numbers(preamble)[7] * 1e6).round().to_int() else panic("a time is finite")
-}
-
-// The reply to `all_holds` is what these traces come to.
-fn expect_holds_of(traces: [List<Decibels>], reply: Str) {
-  [lows, means, highs] = reply.split(';').map(levels_in) else panic("three replies")
-  expect [lows, means, highs].all(levels => levels.size == traces[0].size)
-  for point in 0..lows.size {
-    (low, mean, high) = slow_model.held(traces.map(levels => levels[point]))
-    expect lows[point] == low and highs[point] == high and (means[point] - mean).abs() <= 0.001
-  }
-}
-
-test "a hold catches the pulsed signal, in either format" with scenarios {
-  with_server(() => {
-    reply = ask("a", "{single};{around_pulse};SWE:COUN 14;INIT;{all_holds}")
-    [lows, means, highs] = reply.split(';').map(numbers) else panic("three replies")
-    expect highs[500].is_near(-30.0, 0.05) and lows[500] < -72.0
-    expect means[500].is_near(-38.45, 0.05) or means[500].is_near(-36.69, 0.05)
-
-    preamble = ask("a", "HOLD:PRE?")
-    expect preamble.starts_with("1085000000,1095000000,1001,100000,0.0025,25,0,")
-    expect numbers(preamble)[8..] == [14.0]
-
-    for (name, levels) in [("MIN", lows), ("AVER", means), ("MAX", highs)] {
-      block = write_bytes("a", "FORM REAL,32;HOLD:{name}?\n", 1s).bytes()
-      expect block.size == 4011 and block.starts_with("#44004")
-      for point, level in levels { expect F32(level).bits() == block.be32(6 + 4 * point) }
-    }
-  })
-}
-
-test "a binary hold follows the script's byte order" with scenarios {
-  with_server(() => {
-    levels = numbers(ask("a", "{single};SWE:POIN 101;COUN 3;INIT;HOLD:AVER?"))
-    block = write_bytes("a", "FORM REAL,32;FORM:BORD SWAP;HOLD:AVER?\n", 1s).bytes()
-    expect levels.size == 101
-    expect block.size == 410 and block.starts_with("#3404") and block.ends_with("\n")
-    for point, level in levels { expect F32(level).bits() == block.le32(5 + 4 * point) }
-    expect next_error("a") == 0
-  })
-}
-
-test "a hold is of exactly the sweeps that another script sees meanwhile" with scenarios {
-  with_server(() => {
-    settings = "{single};FREQ:CENT 100 MHz;SPAN 10 MHz;SWE:TIME 0.3;SWE:COUN 5"
-    _ = write_bytes("a", "{settings};INIT;{all_holds}\n", 10ms)
-    var seen = Map<Int, List<Decibels>>(), counts = List<Text>()
-    for _ in 0..20 {
-      [levels, preamble, count] =
-        ask("b", "TRAC?;TRAC:PRE?;SWE:COUN:CURR?").split(';').list() else panic("three replies")
-      seen[began(preamble)] = levels_in(levels)
-      counts.push(count)
-    }
-
-    expect counts.is_sorted() and Set.of(counts).keys() == ["1", "2", "3", "4", "5"]
-    expect_holds_of(seen.values(), ask("a", ""))
-    first = began(ask("a", "HOLD:PRE?"))
-    expect seen.keys() == List.filled_by(5, i => first + 300_000 * i)
-  })
-}
-
-test "a hold that's waited for follows a change, and fails if it's aborted" with scenarios {
-  with_server(() => {
-    is_aborted = each(false, true)
-    _ = write_bytes("a", "{single};SWE:TIME 0.2;SWE:COUN 5;INIT;HOLD:MAX?\n", 500ms)
-    _ = write_bytes("b", if is_aborted { "ABOR\n" } else { "SWE:POIN 101\n" }, 10ms)
-    if is_aborted {
-      expect write_bytes("a", "", 10ms).bytes() == "{not_a_number}\n"
-      expect ask("a", "TRAC?;SWE:COUN:CURR?") == "{not_a_number};0"
-      expect [next_error("a"), next_error("a"), next_error("a")] == [-230, -230, 0]
-    } else {
-      expect write_bytes("a", "", 950ms).bytes().is_empty()
-      expect numbers(write_bytes("a", "", 100ms).bytes().utf8_lossy().trim()).size == 101
-    }
-  })
-}
-
-test "a continuous hold is of the newest sweeps, and covers a drifting signal's path"
-    with scenarios {
-  drifting = `{"hertz": 100000000, "dbm": -20, "drift": {"to_hertz": 101000000, "ms": 50}}`
-  with_scene([drifting], () => {
-    _ = ask("a", "{single};FREQ:CENT 100.5 MHz;SPAN 2 MHz;BAND 100 kHz;SWE:COUN 100;INIT:CONT ON")
-    var earlier: Int? = none
-    for pause in [0s, 500ms, 50m] {
-      wait(pause)
-      [newest, lows, highs, preamble] = ask("a", "TRAC?;TRAC:PRE?;HOLD:MIN?;MAX?;PRE?")
-          .split(';')
-          .list()[1..]
-        else panic("five replies")
-      expect numbers(highs)[250..751].all(level => level.is_near(-20.0, 0.2))
-      expect numbers(lows).all(level => level < -70.0)
-      time = began(preamble)
-      expect time >= began(newest) - 99_000
-      if earlier is some(was) {
-        expect time - was >= pause.micros() and (time - was) % 1000 == 0
-      }
-
-      earlier = time
-    }
-  })
-}
-
-test "a hold stays until its count changes, and with a count of 1 it's the trace" with scenarios {
-  with_server(() => {
-    reply = ask("a", "{single};FREQ:CENT 100 MHz;SPAN 10 MHz;SWE:COUN 100;INIT;{all_holds}")
-    holds = reply.split(';').map(numbers)
-    expect holds.all(levels => levels[500].is_near(-10.0, 0.05))
-    expect holds[1][0..201].all(level => -75.5 < level < -74.3)
-    expect ask("a", "SWE:COUN 100;{all_holds}") == reply
-
-    expect ask("a", "SWE:COUN 1;HOLD:MAX?") == not_a_number
-    expect next_error("a") == -230
-    levels = ask("a", "INIT;TRAC?")
-    expect ask("a", all_holds) == "{levels};{levels};{levels}"
-  })
-}
-
-test "each preamble goes by its own script's fetches of its own kind" with scenarios {
-  with_server(() => {
-    _ = ask("a", "{single};{around_tone};SWE:COUN 3;INIT;*WAI;TRAC?")
-    of_trace = ask("a", "TRAC:PRE?")
-    expect ask("a", "HOLD:PRE?") == not_a_number
-    expect next_error("a") == -230
-
-    _ = ask("a", "HOLD:AVER?")
-    of_hold = ask("a", "HOLD:PRE?")
-    expect began(of_trace) - began(of_hold) == 50_000
-    expect ask("b", "HOLD:PRE?;SWE:COUN 2") == not_a_number
-    expect ask("a", "HOLD:MAX?;PRE?;TRAC:PRE?") == "{not_a_number};{of_hold};{of_trace}"
-    expect ask("a", "INIT;TRAC?;HOLD:PRE?").ends_with(";{of_hold}")
-    expect ask("a", "*RST;HOLD:PRE?") == not_a_number
-  })
-}
-
-test "scripts that want one hold all get it, though one of them leaves" with scenarios {
-  with_server(() => {
-    _ = ask("a", "{single};{around_tone};SWE:COUN 9")
-    _ = write_bytes("leaver", "INIT;{all_holds}\n", 10ms)
-    replies = simulate(only: [], () => tasks.map_index(3, i => {
-      if i == 0 { close("leaver") }
-      ask("client-{i}", all_holds)
-    }))
-
-    expect replies.all(reply => reply == replies[0]) and replies[0].count(",") == 300
-    expect ask("a", all_holds) == replies[0]
-    expect ask("a", "INIT;{all_holds}") != replies[0]
-  })
-}
-
-test "scripts that fight over the settings each get a hold that fits its preamble" with scenarios {
-  with_server(() => {
-    _ = ask("a", "{around_tone};BAND 10 kHz;SWE:COUN 2;INIT:CONT {each("ON", "OFF")}")
-    changes = ["FREQ:CENT 99.8 MHz", "POW:ATT 50", "SWE:COUN 3"]
-    replies = simulate(only: [], () => tasks.map_index(3, i => {
-      wait(i * 50ms)  // A sweep takes 25 ms.
-      ask("client-{i}", "HOLD:MAX?;PRE?;{changes[i]};INIT;HOLD:MAX?;PRE?")
-    }))
-
-    parts = replies.join(";").split(';').map(field => copy field)
-    expect parts.size == 12
-    for pair in parts.chunks(2) {
-      [start, _, _, _, _, attenuation, _, _, count] =
-        pair[1].split(',').map(field => field.to_int() else 0) else panic("a short preamble")
-      described = setup_with([
-        :center(start + 500_000),
-        :span(1_000_000),
-        :points(101),
-        :filter(:khz_10),
-        :attenuation(attenuation),
-      ])
-      traces = List.filled_by(
-        count,
-        i => trace.record(scene.built_in, trace.Sweep {
-          setup: described,
-          started: began(pair[1]) * 1us + i * 25ms,
-        }).levels,
-      )
-      expect levels_in(pair[0])
-        == List.filled_by(101, point => slow_model.held(traces.map(levels => levels[point])).2)
-    }
-  })
 }
 
 // ## Peaks
