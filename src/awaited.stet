@@ -48,7 +48,7 @@ spec fn is_due(awaited: Awaited, now: Duration) -> Bool {
   }
 }
 
-// It's complete, and is the very sweep or hold that was waited for.
+// It's complete, and is the very sweep or full count that was waited for.
 spec fn is_answered(was: Awaited, now: Awaited) -> Bool {
   :complete(first) = now.progress() else return false
   :sweeping(until) = was.progress() else return now.progress() == was.progress()

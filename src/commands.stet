@@ -201,7 +201,7 @@ fn read_filter(text: Str) -> Filter {
 }
 
 fn read_automatic(setting: Linked, text: Str) -> Change {
-  if scpi.read_switch(text) { :automatic(setting) } else { :hold(setting) }
+  if scpi.read_switch(text) { :automatic(setting) } else { :fix_as_it_is(setting) }
 }
 
 fn read_encoding(text: Str) -> Encoding {

@@ -21,13 +21,14 @@ const assured_work = 3s
 // If the work on the hold is given up, this goes on to the next, if one is coming.
 pub fn newest(edit presence: Presence, edit connection: Connection, scene: Scene) -> Frozen<Hold> {
   claim if succeeds {
-    Instrument.progress(_, :hold) returned :complete(result.first)
+    Instrument.progress(_, :full_count) returned :complete(result.first)
   }
 
   // A hold that's ready takes no wait, and one line can search it hundreds of times.
   if not tasks.yield_now() { fail EndReason.aborted }
   loop {
-    first = waiting.for_sweeps(edit presence, edit connection, :hold) else fail Problem.no_trace
+    first =
+      waiting.for_sweeps(edit presence, edit connection, :full_count) else fail Problem.no_trace
     job = Job(scene, first)
     if find_or_work_out(edit presence, edit connection, scene, job) is some(held) { return held }
   }

@@ -44,11 +44,12 @@ data Run { started: Duration, setup: Setup }
 data Stretch { from: Duration, until: Duration, setup: Setup }
 
 spec fn has_ended(run: Run, is_continuous: Bool, time: Duration) -> Bool {
-  not is_continuous and time.micros() - run.started.micros() >= micros_for(:hold, run.setup)
+  not is_continuous and time.micros() - run.started.micros() >= micros_for(:full_count, run.setup)
 }
 
-// What a script can wait for: one sweep, or a hold, which is as many as the count in a row.
-pub type Wanted = sweep | hold
+// What a script can wait for: one sweep, or as many in a row as the count. A full count is what
+// ends a single run, and what a hold is made from.
+pub type Wanted = sweep | full_count
 
 pub type Progress = complete(Sweep) | sweeping(until: Duration) | idle
 
@@ -68,7 +69,7 @@ pub fn Instrument.is_set_like(self, other: Instrument) -> Bool {
   @setup == other.setup and @is_continuous == other.is_continuous and @run == other.run
 }
 
-// Returns the newest complete sweep, or the first sweep of the newest complete hold, or else when
+// Returns the newest complete sweep, or the first sweep of the newest full count, or else when
 // there will be one.
 pub fn Instrument.progress(self, wanted: Wanted) -> Progress {
   // Each sweep has run to its end, and its settings were in force from the first one's start to the
@@ -90,7 +91,7 @@ pub fn Instrument.progress(self, wanted: Wanted) -> Progress {
       and @setup.differs_only_in_level_from(run.setup)
   }
 
-  // Sweeps that have had their time are never held back.
+  // Sweeps that have had their time are never kept back.
   claim if @run is some(run) and (@now - run.started).micros() >= micros_for(wanted, @setup) {
     result is :complete(_)
   }
@@ -101,15 +102,15 @@ pub fn Instrument.progress(self, wanted: Wanted) -> Progress {
       < micros_for(wanted, @setup) + @setup.sweep_time().micros()
   }
 
-  // In single mode, the hold is the run itself, however long ago it ended.
-  claim if wanted is :hold and not @is_continuous and result is :complete(sweep) {
+  // In single mode, the full count is the run itself, however long ago it ended.
+  claim if wanted is :full_count and not @is_continuous and result is :complete(sweep) {
     @run?.started == sweep.started
   }
 
   run = @run else return :idle
   needed = match wanted {
     :sweep => 1
-    :hold => @setup.count
+    :full_count => @setup.count
   }
 
   sweep_time = @setup.sweep_time()
@@ -122,7 +123,7 @@ pub fn Instrument.progress(self, wanted: Wanted) -> Progress {
 }
 
 pub spec fn micros_for(wanted: Wanted, setup: Setup) -> Int {
-  setup.sweep_time().micros() * if wanted is :hold { setup.count } else { 1 }
+  setup.sweep_time().micros() * if wanted is :full_count { setup.count } else { 1 }
 }
 
 // Whether the run of a sweep that was once complete has been discarded. Any later run began after
@@ -137,7 +138,7 @@ pub fn Instrument.current_count(self) -> Int {
   // A script that polls this finds a trace ready once it's above 0, and the hold once it's the
   // count.
   claim (result > 0) == (@progress(:sweep) is :complete(_))
-  claim (result == @setup.count) == (@progress(:hold) is :complete(_))
+  claim (result == @setup.count) == (@progress(:full_count) is :complete(_))
 
   min(@finished_sweeps(), @setup.count)
 }
@@ -148,7 +149,7 @@ fn Instrument.finished_sweeps(self) -> Int {
   if @is_continuous { fitted } else { min(fitted, @setup.count) }
 }
 
-fn Instrument.is_sweeping(self) -> Bool { @is_continuous or @progress(:hold) is :sweeping(_) }
+fn Instrument.is_sweeping(self) -> Bool { @is_continuous or @progress(:full_count) is :sweeping(_) }
 
 // A change discards the trace, and a run that's under way begins again. The reference level is the
 // exception, unless it moves the attenuation during a run.
@@ -176,7 +177,9 @@ pub fn Instrument.apply(edit self, change: Change) fails Problem {
   var changed = @setup
   changed.apply(change)
   if @is_sweeping() {
-    if not changed.can_keep_sweeps_of(@setup) { @run = Run { started: @now, setup: changed } }
+    if not changed.can_continue_run_under_way(@setup) {
+      @run = Run { started: @now, setup: changed }
+    }
   } else if not changed.differs_only_in_level_from(@setup) {
     @run = none
   }

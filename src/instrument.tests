@@ -141,14 +141,14 @@ fn expect_progress(progress: Progress, model: Model, needed: Int) {
 test "the instrument agrees with one that sweeps a millisecond at a time" (steps: List<Step>) {
   var instrument = Instrument(), model = Model {}
   for step in steps {
-    (was, had_finished) = (instrument.progress(:hold), model.finished.size)
+    (was, had_finished) = (instrument.progress(:full_count), model.finished.size)
     take_step(edit instrument, edit model, step)
     if was is :complete(first) {
       expect instrument.has_discarded(first) == (model.finished.size < had_finished)
     }
 
     expect_progress(instrument.progress(:sweep), model, 1)
-    expect_progress(instrument.progress(:hold), model, model.setup.count)
+    expect_progress(instrument.progress(:full_count), model, model.setup.count)
     expect instrument.current_count() == min(model.finished.size, model.setup.count)
   }
 }

@@ -177,7 +177,7 @@ fn Session.take_reading(edit self, edit connection: Connection, reading: Reading
 
 fn Session.finish_single_run(edit self, edit connection: Connection) {
   if not state.current().is_continuous {
-    _ = waiting.for_sweeps(edit @presence, edit connection, :hold)
+    _ = waiting.for_sweeps(edit @presence, edit connection, :full_count)
   }
 }
 
@@ -204,7 +204,7 @@ fn Session.fetch_hold(edit self, edit connection: Connection, statistic: Statist
   // preamble will describe.
   claim if succeeds {
     @fetched_hold is some(first)
-      and Instrument.progress(_, :hold) returned :complete(first)
+      and Instrument.progress(_, :full_count) returned :complete(first)
       and any sent: Hold {
         sent.first == first
           and result == transfer.encode(sent.trace(statistic).levels, @encoding, @byte_order)

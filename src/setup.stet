@@ -41,7 +41,7 @@ pub type Change =
   | sweep_time(SweepTime)
   | attenuation(Attenuation)
   | automatic(Linked)
-  | hold(Linked)  // Fixes a setting at the value that it has now.
+  | fix_as_it_is(Linked)  // Takes a setting off automatic, at the value that it has now.
 
 pub fn Setup.new() -> Setup { Setup {} }
 
@@ -146,8 +146,9 @@ pub fn Setup.for_sweep(self) -> Setup {
   Setup { ..self, reference_level: 0, fixed_attenuation: @attenuation() }
 }
 
-// Whether at most the reference level differs, and the attenuation hasn't followed it.
-pub fn Setup.can_keep_sweeps_of(self, earlier: Setup) -> Bool {
+// Whether a run that's under way with the earlier settings can go on with these. At most the
+// reference level may differ, and the attenuation mustn't have followed it.
+pub fn Setup.can_continue_run_under_way(self, earlier: Setup) -> Bool {
   claim result
     == (reads_alike(self, earlier)
       and every setting: Linked { @is_automatic(setting) == earlier.is_automatic(setting) })
@@ -155,7 +156,8 @@ pub fn Setup.can_keep_sweeps_of(self, earlier: Setup) -> Bool {
   @differs_only_in_level_from(earlier) and @attenuation() == earlier.attenuation()
 }
 
-// Whether every choice is the same, apart from the reference level.
+// Whether every choice is the same, apart from the reference level. The attenuation may have
+// followed it, so this is enough to keep a finished run, but not one that's under way.
 pub fn Setup.differs_only_in_level_from(self, earlier: Setup) -> Bool {
   claim if result {
     @count == earlier.count and @sweep_time() == earlier.sweep_time()
@@ -197,9 +199,9 @@ pub fn Setup.apply(edit self, change: Change) fails Problem {
     :automatic(:filter) => @fixed_filter = none
     :automatic(:sweep_time) => @fixed_sweep_time = none
     :automatic(:attenuation) => @fixed_attenuation = none
-    :hold(:filter) => @fixed_filter = @filter()
-    :hold(:sweep_time) => @fixed_sweep_time = @sweep_time()
-    :hold(:attenuation) => @fixed_attenuation = @attenuation()
+    :fix_as_it_is(:filter) => @fixed_filter = @filter()
+    :fix_as_it_is(:sweep_time) => @fixed_sweep_time = @sweep_time()
+    :fix_as_it_is(:attenuation) => @fixed_attenuation = @attenuation()
   }
 }
 
@@ -225,7 +227,7 @@ pub spec fn has_taken_effect(change: Change, was: Setup, now: Setup) -> Bool {
     :sweep_time(time) => not now.is_automatic(:sweep_time) and now.sweep_time() == time
     :attenuation(amount) => not now.is_automatic(:attenuation) and now.attenuation() == amount
     :automatic(setting) => now.is_automatic(setting)
-    :hold(setting) => is_held(setting, was, now)
+    :fix_as_it_is(setting) => is_fixed_as_it_was(setting, was, now)
   }
 }
 
@@ -245,14 +247,16 @@ pub spec fn keeps_what_was_fixed(change: Change, was: Setup, now: Setup) -> Bool
     and (change is :count(_) or now.count == was.count)
     and (change is :reference_level(_) or now.reference_level == was.reference_level)
     and every setting: Linked {
-      was.is_automatic(setting) or names(change, setting) or is_held(setting, was, now)
+      was.is_automatic(setting) or names(change, setting) or is_fixed_as_it_was(setting, was, now)
     }
 }
 
-// A setting only comes off automatic when it's set or held.
+// A setting only comes off automatic when it's set, or fixed as it is.
 pub spec fn keeps_what_was_automatic(change: Change, was: Setup, now: Setup) -> Bool {
   every setting: Linked {
-    if was.is_automatic(setting) and not names(change, setting) and change != :hold(setting) {
+    if was.is_automatic(setting)
+        and not names(change, setting)
+        and change != :fix_as_it_is(setting) {
       now.is_automatic(setting)
     }
   }
@@ -271,7 +275,7 @@ spec fn is_in_range(start: Int, stop: Int) -> Bool {
   100 <= stop - start <= 3_000_000_000 and 0 <= (start + stop).floor_div(2) <= 3_000_000_000
 }
 
-spec fn is_held(setting: Linked, was: Setup, now: Setup) -> Bool {
+spec fn is_fixed_as_it_was(setting: Linked, was: Setup, now: Setup) -> Bool {
   not now.is_automatic(setting) and match setting {
     :filter => now.filter() == was.filter()
     :sweep_time => now.sweep_time() == was.sweep_time()

@@ -29,9 +29,9 @@ test "the attenuation follows the reference level, unless it's fixed" {
   expect linked([:attenuation(3), :span(100), :reference_level(20)]).2 == 3
 }
 
-test "a setting can be held where it is, and handed back" {
-  expect linked([:hold(:filter), :span(100)]).0 == 3_000_000
-  expect linked([:hold(:filter), :span(100), :automatic(:filter)]).0 == 1
+test "a setting can be fixed where it is, and handed back" {
+  expect linked([:fix_as_it_is(:filter), :span(100)]).0 == 3_000_000
+  expect linked([:fix_as_it_is(:filter), :span(100), :automatic(:filter)]).0 == 1
 }
 
 test "a sweep that's a microsecond too fast is uncalibrated" {

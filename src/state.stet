@@ -54,7 +54,7 @@ pub fn change<E>(operate: pure fn(edit Instrument) fails E) -> Bool {
   })
 }
 
-// A command holds this for as long as it waits.
+// A command keeps this for as long as it waits.
 pub unique type Ticket { id: Int } cleanup end_wait(id)
 
 pub fn begin_wait(wanted: Wanted) -> Ticket {

@@ -7,7 +7,7 @@ import ./scene { Scene }
 import ./session { LineOutcome, Session }
 
 const max_line_size = 4096
-const max_held_output = 64 << 10
+const max_unsent_output = 64 << 10
 
 // A test script may be silent for a long time while it works other equipment.
 pub const options: listener.Options = listener.Options {
@@ -67,7 +67,7 @@ fn run_commands(
     }
 
     // One line can ask for hundreds of traces.
-    if replies.unsent.size > max_held_output {
+    if replies.unsent.size > max_unsent_output {
       connection.send(replies.unsent)
       replies.unsent.clear()
     }

@@ -5,8 +5,8 @@ import ./presence { Presence }
 import ./state
 import ./trace { Sweep }
 
-// Returns the newest complete sweep, or the first of the newest hold, and waits if there isn't one
-// yet. Returns none if the instrument has none, and isn't making one.
+// Returns the newest complete sweep, or the first of the newest full count, and waits if there
+// isn't one yet. Returns none if the instrument has none, and isn't making one.
 pub fn for_sweeps(edit presence: Presence, edit connection: Connection, wanted: Wanted) -> Sweep? {
   claim if succeeds and result is some(sweep) {
     Instrument.progress(_, wanted) returned :complete(sweep)

@@ -71,7 +71,7 @@ test "a preamble has the mark, whichever setting is to blame" {
   })
 }
 
-test "a single sweep is held until a setting changes, and continuous ones move on" {
+test "a single sweep is kept until a setting changes, and continuous ones move on" {
   with_server(() => {
     expect ask("a", "{around_tone};TRAC?") != ask("a", "TRAC?")
     expect ask("a", "INIT:CONT OFF;TRAC?") == ask("b", "{around_tone};TRAC?")
