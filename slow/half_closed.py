@@ -1,33 +1,30 @@
 #!/usr/bin/env python3
-"""The work on a heavy hold stops a minute after its script has closed its sending side.
+"""Checks the limit on a script that has closed its sending side, during the work on a hold.
 
 This takes over a minute, so the gate doesn't run it:
 
     stet build && PROGRAM=tmp/main PORT=5025 slow/half_closed.py
 """
-import json
-import os
-import socket
-import subprocess
-import tempfile
+import sys
 import time
+from pathlib import Path
+from unittest import TestCase
 
-PORT = int(os.environ["PORT"])
+sys.path.insert(0, str(Path(__file__).resolve().parent.parent / "test"))
+from analyzer import SLOWEST_SWEEP, Script, crowded_scene, run_checks, server
 
-with tempfile.NamedTemporaryFile("w") as scene:
-    json.dump({"signals": [{"hertz": 1_000_000 + 10_007 * i, "dbm": 10} for i in range(32)]}, scene)
-    scene.flush()
-    command = [os.environ["PROGRAM"], "--listen", f"127.0.0.1:{PORT}", "--scene", scene.name]
-    server = subprocess.Popen(command, stdout=subprocess.PIPE)
-    try:
-        assert server.stdout.readline().startswith(b"listening")
-        script = socket.create_connection(("127.0.0.1", PORT), timeout=70)
-        script.sendall(b"SWE:POIN 10001;FREQ:STOP 5 MHz;BAND 3 MHz;SWE:COUN 1000;HOLD:MAX?\n")
-        time.sleep(2)  # The work has begun by then.
-        script.shutdown(socket.SHUT_WR)
-        closed = time.monotonic()
-        assert script.recv(1) == b""
-        assert 60 <= time.monotonic() - closed < 65
-    finally:
-        server.terminate()
-        assert server.wait(10) == 0
+
+class HalfClosed(TestCase):
+    def test_the_work_on_a_heavy_hold_stops_a_minute_after_the_close(self):
+        with server(crowded_scene()):
+            script = Script(timeout=70)
+            script.send(f"{SLOWEST_SWEEP};SWE:COUN 1000;HOLD:MAX?")
+            time.sleep(2)  # The work has begun by then.
+            script.close_sending_side()
+            closed = time.monotonic()
+            self.assertEqual(script.replies.read(1), b"")
+            took = time.monotonic() - closed
+            self.assertTrue(60 <= took < 65, f"took {took:.2f} s")
+
+
+run_checks()
