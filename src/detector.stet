@@ -1,6 +1,6 @@
 // A peak detector behind a Gaussian filter. It finds the most power that gets through at any one
 // tuning in a slice of frequencies, so a narrow filter can't lose a signal between two points.
-import ./scene { Tone }
+import ./motion { Tone }
 
 // Distances from a tone are in half widths of the filter. At this one it's 300 dB down.
 const reach = 10.0

@@ -1,6 +1,7 @@
 import ./crowds { Member, Members, View }
+import ./hardware { milliwatts }
 import ./helpers { steady, sweep_of }
-import ./scene { Drift, Pulse, Scene, Signal, milliwatts }
+import ./scene { Drift, Pulse, Scene, Signal }
 import ./setup { Change }
 import ./slow_model { input_at, level_of, most_power_seen, noise_range, power_of }
 

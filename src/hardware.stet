@@ -23,6 +23,8 @@ pub type Attenuation = Int where 0 <= it <= max_attenuation
 
 pub fn decibels(attenuation: Attenuation) -> Decibels { Decibels.units(attenuation * 1000) }
 
+pub fn milliwatts(level: Decibels) -> F64 { F64(10).pow(F64(level.units) / 10_000.0) }
+
 // The levels at the mixer at which its products would be as strong as the signals that make them.
 pub const second_order_intercept: Decibels = 55
 pub const third_order_intercept: Decibels = 15

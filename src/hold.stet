@@ -1,7 +1,6 @@
 // The highest, lowest and average levels of several sweeps in a row. A hold is known by its first
 // sweep, whose settings say how many follow it.
-import ./hardware { Decibels }
-import ./scene { milliwatts }
+import ./hardware { Decibels, milliwatts }
 import ./trace { Sweep, Trace, to_dbm }
 
 pub type Statistic = maximum | minimum | average

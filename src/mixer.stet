@@ -1,6 +1,6 @@
 // The false signals that the instrument's mixer makes out of strong real ones.
-import ./hardware { Attenuation }
-import ./scene { Tone, milliwatts }
+import ./hardware { Attenuation, milliwatts }
+import ./motion { Tone }
 
 // Returns the tones with their second and third harmonics, and the second- and third-order products
 // of each pair. The powers are as displayed, with the attenuation made up for. So 10 dB more of it

@@ -1,9 +1,10 @@
 // A slow model of what a point shows, from the rules in NOTES.md. It takes the signals' movements,
-// the filter's shape and the noise from those rules too, so keep it from calling src/scene.stet,
+// the filter's shape and the noise from those rules too, so keep it from calling src/motion.stet,
 // src/trace.stet, src/detector.stet or src/hold.stet.
 import math { pi }
 import ./hardware { Decibels }
-import ./scene { Signal, Tone }
+import ./motion { Tone }
+import ./scene { Signal }
 import ./setup { Setup }
 import ./trace { Sweep }
 

@@ -3,9 +3,10 @@
 import math { pi }
 import random
 import ./detector { Response }
-import ./hardware { Decibels }
+import ./hardware { Decibels, milliwatts }
 import ./mixer
-import ./scene { Instant, Scene, milliwatts }
+import ./motion { Instant }
+import ./scene { Scene }
 import ./setup { Setup }
 
 // How far the noise strays from its floor, either way, in dB.
@@ -73,7 +74,7 @@ pub fn record(scene: Scene, sweep: Sweep) -> Trace {
   var rng = random.stream(sweep.started.micros(), attenuation)
   var levels = List<Decibels>()
   for point in 0..setup.points {
-    input = scene.tones_during(sweep.start_of(point), sweep.start_of(point + 1))
+    input = motion.tones_during(scene, sweep.start_of(point), sweep.start_of(point + 1))
     tones = mixer.distort(input, attenuation)
     middle = F64(setup.start()) + spacing * F64(point)
     signal = response.detect(tones, middle - spacing / 2.0, middle + spacing / 2.0)
