@@ -17,20 +17,34 @@ pub fn tones_during(scene: Scene, from: Instant, to: Instant) -> List<Tone> {
 
 fn tone_during(signal: Signal, from: Instant, to: Instant) -> Tone? {
   // A pulse only switches on a whole microsecond, so the fractions make no difference to it.
-  if signal.pulse is some(pulse) and not is_on_during(pulse, from.whole, to.whole) { return none }
-  home = F64(signal.hertz)
-  (low, high) = match (signal.drift, signal.pulse) {
-    (none, _) => (home, home)
-    (some(drift), none) => range_during(drift, home, from, to)
-    (some(drift), some(pulse)) => range_while_on(drift, pulse, home, from, to)
+  train: Train? = if signal.pulse is some(pulse) {
+    try train_during(pulse, from.whole, to.whole)
+  } else {
+    none
   }
 
-  Tone { low, high, milliwatts: hardware.milliwatts(signal.dbm) }
+  home = F64(signal.hertz)
+  (low, high) = match (signal.drift, train) {
+    (none, _) => (home, home)
+    (some(drift), none) => range_during(drift, home, from, to)
+    (some(drift), some(pulses)) => range_while_on(drift, pulses, home, from, to)
+  }
+
+  Tone { low, high, milliwatts: milliwatts(signal.dbm) }
 }
 
-fn is_on_during(pulse: Pulse, from: Duration, to: Duration) -> Bool {
-  latest_start = to.round_down(pulse.on + pulse.off)
-  from < latest_start + pulse.on
+// One or more pulses in a row. `first` and `last` are when the outer two begin.
+data Train { first: Duration, last: Duration, period: Duration, on: Duration }
+
+// The pulses that are on at some time from `from` to `to`, if there are any.
+fn train_during(pulse: Pulse, from: Duration, to: Duration) -> Train? {
+  period = pulse.on + pulse.off
+  last = to.round_down(period)
+  if from >= last + pulse.on { return none }
+
+  latest = from.round_down(period)
+  first = if from < latest + pulse.on { latest } else { latest + period }
+  Train { first, last, period, on: pulse.on }
 }
 
 fn range_during(drift: Drift, home: F64, from: Instant, to: Instant) -> (F64, F64) {
@@ -46,12 +60,8 @@ fn range_during(drift: Drift, home: F64, from: Instant, to: Instant) -> (F64, F6
   (low, high)
 }
 
-// The pulse has to be on at some time from `from` to `to`.
-fn range_while_on(drift: Drift, pulse: Pulse, home: F64, from: Instant, to: Instant) -> (F64, F64) {
-  period = pulse.on + pulse.off
-  latest = from.whole.round_down(period)
-  first = if from.whole < latest + pulse.on { latest } else { latest + period }
-  last = to.whole.round_down(period)
+fn range_while_on(drift: Drift, train: Train, home: F64, from: Instant, to: Instant) -> (F64, F64) {
+  Train { first, last, period, on } = train
 
   // The interval may cut its first and last pulses short, but those between them are whole.
   outer = [first, last].map(
@@ -59,16 +69,11 @@ fn range_while_on(drift: Drift, pulse: Pulse, home: F64, from: Instant, to: Inst
       drift,
       home,
       if start <= from.whole { from } else { Instant { whole: start } },
-      if start + pulse.on > to.whole { to } else { Instant { whole: start + pulse.on } },
+      if start + on > to.whole { to } else { Instant { whole: start + on } },
     )
   )
   inner = starts_nearest_turns(drift, first + period, period, (last - first) / period - 1).map(
-    start => range_during(
-      drift,
-      home,
-      Instant { whole: start },
-      Instant { whole: start + pulse.on },
-    )
+    start => range_during(drift, home, Instant { whole: start }, Instant { whole: start + on })
   )
 
   var low = F64.infinity(), high = -F64.infinity()

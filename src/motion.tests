@@ -35,7 +35,7 @@ test "a pulse counts if it's on at any moment of the interval" (
   length: Short,
 ) {
   pulse = Pulse { on: on * 1us, off: off * 1us }
-  expect is_on_during(pulse, Int(from) * 1us, (from + length - 1) * 1us)
+  expect (train_during(pulse, Int(from) * 1us, (from + length - 1) * 1us) is not none)
     == List.filled_by(length, i => from + i).any(time => time % (on + off) < on)
 }
 
