@@ -6,6 +6,9 @@ import ./hardware { Decibels, Frequency }
 // The mixer's work at each point grows with the square of this.
 const max_signals = 32
 
+// With this many, a hold takes seconds at most, and with many more it can take minutes.
+const max_light_signals = 5
+
 type SignalLevel = Decibels where -200 <= it <= 10
 type Interval = Milliseconds where it > 0s, "must be above 0"
 type Signals = List<Signal> where it.size <= max_signals
@@ -36,5 +39,4 @@ pub const built_in = Scene {
   ],
 }
 
-// A hold of the built-in signals takes seconds at most, and one of many more can take minutes.
-pub fn Scene.is_heavy(self) -> Bool { @signals.size > built_in.signals.size }
+pub fn Scene.is_heavy(self) -> Bool { @signals.size > max_light_signals }

@@ -20,3 +20,10 @@ test "a signal that's out of range is refused" {
   )
   expect json.try_decode<Scene>(`{"signals": [{` + fields + "}]}") is none
 }
+
+test "a scene is heavy if it has more than five signals, which the built-in one doesn't" {
+  signal = Signal { hertz: 1, dbm: 0 }
+  expect not Scene { signals: List.filled(5, signal) }.is_heavy()
+  expect Scene { signals: List.filled(6, signal) }.is_heavy()
+  expect not built_in.is_heavy()
+}
