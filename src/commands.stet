@@ -205,17 +205,16 @@ fn read_automatic(setting: Linked, text: Str) -> Change {
 }
 
 fn read_encoding(text: Str) -> Encoding {
-  match text.upper_ascii().split(',').map(part => copy part.trim()) {
-    ["ASC"] | ["ASCII"] => :ascii
-    ["REAL"] | ["REAL", "32"] => :real_32
-    else => fail Problem.illegal_value
-  }
+  (keyword, bits) = text.cut(',')
+  encoding = Encoding.all.first_where(known => scpi.is_keyword(keyword.trim(), known.pattern))
+    else fail Problem.illegal_value
+  if bits is some(given) and encoding.bits != given.trim() { fail Problem.illegal_value }
+  encoding
 }
 
 fn read_byte_order(text: Str) -> ByteOrder {
-  if scpi.is_keyword(text, "NORMal") { return :big_endian }
-  if scpi.is_keyword(text, "SWAPped") { return :little_endian }
-  fail Problem.illegal_value
+  ByteOrder.all.first_where(order => scpi.is_keyword(text, order.pattern))
+    else fail Problem.illegal_value
 }
 
 fn read_source(text: Str) -> Source {

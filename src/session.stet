@@ -142,8 +142,8 @@ fn Session.setting_text(self, setting: Setting) -> Text {
     :attenuation => "{setup.attenuation()}"
     :automatic_attenuation => switch_text(setup.is_automatic(:attenuation))
     :continuous => switch_text(instrument.is_continuous)
-    :encoding => @encoding.keyword
-    :byte_order => @byte_order.keyword
+    :encoding => transfer.encoding_text(@encoding)
+    :byte_order => scpi.short_form(@byte_order.pattern)
     :source => scpi.short_form(@source.pattern)
     :marker_frequency => transfer.hertz_text(@marker.x())
     :excursion => decibels_text(@criteria.excursion)

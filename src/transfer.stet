@@ -4,14 +4,15 @@ import ./hardware { Decibels }
 import ./scpi { seconds_text, switch_text }
 import ./trace { Hertz, Sweep, Trace }
 
-pub table Encoding | keyword: Str {
-  ascii            | "ASC"
-  real_32          | "REAL,32"
+// A script may follow the keyword with a comma and the bits, and a reply always does.
+pub table Encoding | pattern: Str | bits: Str? {
+  ascii            | "ASCii"      | none
+  real_32          | "REAL"       | "32"
 }
 
-pub table ByteOrder | keyword: Str {
-  big_endian        | "NORM"
-  little_endian     | "SWAP"
+pub table ByteOrder | pattern: Str {
+  big_endian        | "NORMal"
+  little_endian     | "SWAPped"
 }
 
 pub fn encode(levels: [Decibels], encoding: Encoding, order: ByteOrder) -> List<u8> {
@@ -66,6 +67,11 @@ pub fn counted_list(entries: [Text]) -> Text {
   var text = "{entries.size}"
   for entry in entries { text.add(",{entry}") }
   text
+}
+
+pub fn encoding_text(encoding: Encoding) -> Text {
+  keyword = scpi.short_form(encoding.pattern)
+  if encoding.bits is some(bits) { "{keyword},{bits}" } else { keyword }
 }
 
 pub fn hertz_text(frequency: Hertz) -> Text { frequency.text().without_trailing_zeros() }

@@ -1,7 +1,9 @@
 // Changing the settings, reading them back and resetting them.
 import tasks
 import server/scenarios
-import ./client { ask, ask_linked, identity, next_error, not_a_number, single, with_server }
+import ./client {
+  ask, ask_linked, identity, next_error, no_error, not_a_number, single, with_server,
+}
 
 with scenarios
 
@@ -90,5 +92,26 @@ test "scripts that change different settings at once lose none of them" {
     lines = ["FREQ:STAR 1 MHz", "FREQ:STOP 2 MHz", "BAND 100"]
     _ = simulate(only: [], () => tasks.map(lines, line => ask(line, line)))
     expect ask("a", "FREQ:STAR?;STOP?;{ask_linked}") == "1000000;2000000;100;250;40"
+  })
+}
+
+test "a keyword is read in its long or short form, and replied in its short one" {
+  with_server(() => {
+    for (setting, value, reply) in [
+      ("FORM", "real", "REAL,32"),
+      ("FORM", "Asc", "ASC"),
+      ("FORM", "REAL , 32", "REAL,32"),
+      ("FORM", "ascii", "ASC"),
+      ("FORM:BORD", "swapped", "SWAP"),
+      ("FORM:BORD", "NORMAL", "NORM"),
+      ("CALC:SOUR", "average", "AVER"),
+    ] {
+      expect ask("a", "{setting} {value};{setting}?;SYST:ERR?") == "{reply};{no_error}"
+    }
+
+    for value in ["ASCI", "ASC,", "ASC,32", "REAL,", "REAL,32,", "REAL 32", "REAL,032", ",32"] {
+      expect ask("a", "FORM {value};FORM?") == "ASC"
+      expect next_error("a") == -224
+    }
   })
 }
