@@ -1,6 +1,6 @@
-// A slow model of what a point shows, from the rules in NOTES.md. It takes the signals' movements,
-// the filter's shape and the noise from those rules too, so keep it from calling src/motion.stet,
-// src/trace.stet, src/detector.stet or src/hold.stet.
+// A slow model of what a point shows, from the rules in README.md and NOTES.md. It takes the
+// signals' movements, the filter's shape and the noise from those rules too, so keep it from
+// calling src/motion.stet, src/trace.stet, src/detector.stet or src/hold.stet.
 import math { pi }
 import ./hardware { Decibels }
 import ./motion { Tone }
