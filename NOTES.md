@@ -32,7 +32,7 @@ These add to what README.md says.
 - **What discards a run.** A run's trace and hold are always discarded together.
   - `INIT`, and switching `INIT:CONT` either way, discard the run and begin another.
   - `ABOR` gives up an unfinished single run, restarts a continuous one, and leaves a single run that has finished.
-  - A change to the settings, such as the count, restarts an unfinished run from its first sweep, and discards a finished one. With no run, a fetch gives -230 until `INIT`.
+  - A change to the shared settings, such as the count, restarts an unfinished run from its first sweep, and discards a finished one. With no run, a fetch gives -230 until `INIT`.
   - The reference level is the exception that README.md describes, and it never begins a run where none is under way. A run that outlives it keeps its levels, its preambles, its `SWE:COUN:CURR?` and the work on its hold.
 - **Waiting.** Rule 13 is for one command at a time, so the `Y?` of `CALC:MARK:MAX;Y?` may come after another script's change. `*OPC?` and `*WAI` don't wait while sweeps are continuous. But if one is already waiting when another script makes them continuous, it goes on until a count of those sweeps has finished, and `ABOR` starts that count again.
 

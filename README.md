@@ -216,4 +216,4 @@ The numbers below are those of the fourteen rules in NOTES.md.
 - Searches, lists and the distortion check are given the right levels, and the script's own excursion and threshold.
 - A command waits for as long as it should and then answers, and a connection keeps to its limits. One of those, the minute of work on a hold for a client that has closed its sending side, is tested by hand with slow/half_closed.py.
 
-It isn't proved that nothing panics. Indexes, arithmetic and ranges that the compiler couldn't prove are checked at run time. If a check fails, such as those in rules 8 and 9, that script's connection is closed.
+It isn't proved that nothing panics. Indexes, arithmetic and ranges that the compiler couldn't prove are checked at run time. If one of the checks in rules 8 and 9 failed, that script's connection would be closed.
